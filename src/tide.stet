@@ -13,23 +13,33 @@ pub fn covers(tide: Tide, first: Int, last: Int) -> Bool {
   tide[0].time.minute <= first and last <= tide[tide.size - 1].time.minute
 }
 
-// Whether the line between two neighbouring readings is at least this high at this minute.
-pub spec fn is_at_least(tide: [Reading], minute: Int, centimetres: Int) -> Bool {
-  any i in 1..tide.size {
-    (from, to) = (tide[i - 1].time.minute, tide[i].time.minute)
-    from <= minute <= to
-      and centimetres * (to - from)
-        <= tide[i - 1].height.units * (to - minute) + tide[i].height.units * (minute - from)
-  }
+// The height on the line between the readings on either side of this minute, in whole centimetres.
+pub spec fn height_on_line(tide: Tide, minute: Int) -> Int {
+  opaque
+  next = max(1, tide.find_where(reading => reading.time.minute >= minute) else tide.size - 1)
+  (from, to) = (tide[next - 1].time.minute, tide[next].time.minute)
+  rise = tide[next].height.units - tide[next - 1].height.units
+  tide[next - 1].height.units + (rise * (minute - from)).floor_div(to - from)
 }
 
 // Returns the height in centimetres, rounded down so that no ship counts on water that isn't there.
 pub fn height_at(tide: Tide, minute: Int) -> Int {
   require covers(tide, minute, minute)
-  claim is_at_least(tide, minute, result)
+  claim result == height_on_line(tide, minute)
 
   next = max(1, tide.partition_point(reading => reading.time.minute < minute))
   (earlier, later) = (tide[next - 1], tide[next])
-  (from, to) = (earlier.time.minute, later.time.minute)
-  (earlier.height.units * (to - minute) + later.height.units * (minute - from)).floor_div(to - from)
+  rise = later.height.units - earlier.height.units
+  (elapsed, whole) = (minute - earlier.time.minute, later.time.minute - earlier.time.minute)
+  earlier.height.units + (rise * elapsed).floor_div(whole)
+}
+
+// Returns the lowest height from `first` to `last`, which may be at neither end.
+pub fn lowest(tide: Tide, first: Int, last: Int) -> Int {
+  require first <= last, covers(tide, first, last)
+  claim every minute in first..=last { result <= height_on_line(tide, minute) }
+
+  var least = height_at(tide, last)
+  for minute in first..last { least = min(least, height_at(tide, minute)) }
+  least
 }

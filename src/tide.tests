@@ -1,6 +1,4 @@
-fn reading(minute: units.Minute, height: Level) -> Reading {
-  Reading { time: Time { minute }, height }
-}
+import ./samples { reading }
 
 test "the tide runs straight between readings, and is rounded down" {
   tide: Tide = [reading(0, -0.10), reading(3, 0.00), reading(63, 6.00), reading(66, 5.90)]
@@ -18,4 +16,10 @@ test "readings that are too few, out of order or repeated aren't a tide" {
   expect Tide.of([reading(0, 1.00)]) is none
   expect Tide.of([reading(5, 1.00), reading(0, 2.00)]) is none
   expect Tide.of([reading(5, 1.00), reading(5, 2.00)]) is none
+}
+
+test "the lowest water may be between the ends" {
+  tide: Tide = [reading(0, 3.00), reading(10, 1.00), reading(20, 4.00)]
+  expect lowest(tide, 0, 5) == 200 and lowest(tide, 15, 20) == 250
+  expect lowest(tide, 5, 15) == 100
 }

@@ -1,0 +1,54 @@
+// The way out of the port, and how deep a ship may sit to pass through it.
+import ./tide { Tide }
+import ./units { Depth, Level, PositiveMinutes }
+
+// A stretch of the channel. `depth` is at its shallowest point, below the tide's datum.
+pub data Reach { name: Text, depth: Level, minutes: PositiveMinutes }
+
+pub type Reaches = List<Reach> where it.size >= 1, "needs at least one reach"
+
+// Every ship takes the same time over each reach, so two that leave `gap_minutes` apart are that
+// far apart at every point.
+pub data Channel {
+  reaches: Reaches,  // in the order that a departing ship meets them
+  clearance: Depth,  // the water that has to stay under a keel
+  gap_minutes: PositiveMinutes,
+}
+
+pub fn Channel.passage_minutes(self) -> Int { @reaches.sum(reach => reach.minutes) }
+
+// Whether a ship that leaves at `departure`, `draft` centimetres deep, has the clearance at every
+// minute that it's in each reach. The tide is straight between one minute and the next, so this
+// covers the moments between them too.
+pub spec fn Channel.is_clear(self, water: Tide, departure: Int, draft: Int) -> Bool {
+  every at in 0..@reaches.size {
+    enters = departure + @reaches[..at].sum(reach => reach.minutes)
+    every minute in enters..=enters + @reaches[at].minutes {
+      @reaches[at].depth.units + tide.height_on_line(water, minute) - draft >= @clearance.units
+    }
+  }
+}
+
+// Returns the deepest draft that can leave at this minute, in centimetres. It's negative if even
+// the clearance alone doesn't fit.
+pub fn Channel.deepest_draft(self, water: Tide, departure: Int) -> Int {
+  require tide.covers(water, departure, departure + @passage_minutes())
+  claim @is_clear(water, departure, result)
+
+  var least_water = Int.max_value(), enters = departure
+  for at, reach in @reaches {
+    invariant enters == departure + @reaches[..at].sum(each => each.minutes)
+    invariant every passed in 0..at {
+      from = departure + @reaches[..passed].sum(each => each.minutes)
+      every minute in from..=from + @reaches[passed].minutes {
+        least_water <= @reaches[passed].depth.units + tide.height_on_line(water, minute)
+      }
+    }
+
+    leaves = enters + reach.minutes
+    least_water = min(least_water, reach.depth.units + tide.lowest(water, enters, leaves))
+    enters = leaves
+  }
+
+  least_water - @clearance.units
+}

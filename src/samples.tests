@@ -1,7 +1,8 @@
 // A small port for the tests, with numbers that are easy to work out by hand.
 import ./channel { Channel, Reach }
+import ./ship { Loading, Ship }
 import ./tide { Reading, Tide }
-import ./units { Level, Minute, Time }
+import ./units { Depth, Level, Minute, Time, Tonnes }
 
 pub fn reading(minute: Minute, height: Level) -> Reading {
   Reading { time: Time { minute }, height }
@@ -18,4 +19,24 @@ pub fn one_reach() -> Channel {
     clearance: 1.00,
     gap_minutes: 30,
   }
+}
+
+// A full ship that may leave 10,000 t behind by its contract, though that ore is aboard already.
+pub fn loaded_ship(name: Str, exporter: Str, full_draft: Depth) -> Ship {
+  Ship {
+    name,
+    exporter,
+    full_cargo: 100_000,
+    minimum_cargo: 90_000,
+    full_draft,
+    tonnes_per_cm: 100,
+    loading: Loading { tonnes: 100_000, time: Time { minute: 0 } },
+    minutes_to_leave: 0,
+  }
+}
+
+// The same ship with `tonnes` aboard at minute 0, and 100 t more each minute.
+pub fn loading_ship(name: Str, exporter: Str, full_draft: Depth, tonnes: Tonnes) -> Ship {
+  loading = Loading { tonnes, time: Time { minute: 0 }, tonnes_per_hour: 6000 }
+  Ship { ..loaded_ship(name, exporter, full_draft), loading }
 }

@@ -1,0 +1,77 @@
+// A ship at its berth: how much it can have aboard by a given time, and how deep that makes it sit.
+import ./units { Depth, Minutes, Time, Tonnes }
+
+// The latest report from the berth. For a ship that has finished, `time` is when it did.
+pub data Loading { tonnes: Tonnes, time: Time, tonnes_per_hour: Tonnes = 0 }
+
+// The cargo that sinks a ship by one centimetre.
+pub type Immersion = Decimal(2) where 0 < it <= 10_000
+
+pub data Ship {
+  name: Text,
+  exporter: Text,
+  full_cargo: Tonnes,
+  minimum_cargo: Tonnes,  // the least that its contract allows
+  full_draft: Depth,      // with the full cargo aboard
+  tonnes_per_cm: Immersion,
+  loading: Loading,
+  minutes_to_leave: Minutes,  // from the end of loading to the start of the channel
+  ships_waiting: u16 = 0,     // how many are queued for its berth
+}
+  where minimum_cargo <= full_cargo, "minimum_cargo is more than full_cargo",
+    loading.tonnes <= full_cargo, "more is loaded than full_cargo",
+    full_cargo * 100 <= full_draft.units * tonnes_per_cm.units,
+    "tonnes_per_cm is so low that the empty ship would float above the water"
+
+// Ore doesn't come back out at an export berth, so what's aboard is a floor as the contract is.
+pub fn Ship.lightest_cargo(self) -> Tonnes { max(@minimum_cargo, @loading.tonnes) }
+
+// Whether the ship sits no deeper than `draft` centimetres with this cargo.
+pub spec fn Ship.floats_within(self, cargo: Int, draft: Int) -> Bool {
+  (@full_draft.units - draft) * @tonnes_per_cm.units <= (@full_cargo - cargo) * 100
+}
+
+// Returns the draft with this cargo, rounded up to a centimetre.
+pub fn Ship.draft_with(self, cargo: Tonnes) -> Depth {
+  require cargo <= @full_cargo
+  claim @floats_within(cargo, result.units) and not @floats_within(cargo, result.units - 1)
+
+  Depth.units(@full_draft.units - (@full_cargo - cargo) * 100 / @tonnes_per_cm.units)
+}
+
+// Whether the ship can have this cargo aboard, and be at the channel by `departure`.
+pub spec fn Ship.can_load(self, cargo: Int, departure: Int) -> Bool {
+  minutes = departure - @minutes_to_leave - @loading.time.minute
+  minutes >= 0
+    and @loading.tonnes <= cargo <= @full_cargo
+    and (cargo - @loading.tonnes) * 60 <= minutes * @loading.tonnes_per_hour
+}
+
+// Returns the most that can be aboard for this departure, or none if the ship can't be at the
+// channel by then with a cargo that it may sail with.
+pub fn Ship.most_loaded(self, departure: units.Minute) -> Tonnes? {
+  minutes = departure - @minutes_to_leave - @loading.time.minute
+  if minutes < 0 { return none }
+  cargo = min(@full_cargo, @loading.tonnes + minutes * @loading.tonnes_per_hour / 60)
+  if cargo >= @minimum_cargo { cargo } else { none }
+}
+
+// Returns the most that the ship can sail with at this minute, if the channel takes `draft`
+// centimetres. Returns none if no cargo that it may sail with is both aboard and light enough.
+pub fn Ship.most_cargo(self, departure: units.Minute, draft: Int) -> Tonnes? {
+  claim if result is some(cargo) {
+    cargo >= @minimum_cargo and @can_load(cargo, departure) and @floats_within(cargo, draft)
+  }
+
+  // No tonne is left behind that could have sailed, and no chance to sail is missed.
+  claim every cargo: Int {
+    if cargo >= @minimum_cargo and @can_load(cargo, departure) and @floats_within(cargo, draft) {
+      result is some(most) and most >= cargo
+    }
+  }
+
+  too_deep_by = max(0, @full_draft.units - draft)
+  afloat = @full_cargo - (too_deep_by * @tonnes_per_cm.units).ceil_div(100)
+  cargo = min(afloat, try @most_loaded(departure))
+  if cargo >= @lightest_cargo() { cargo } else { none }
+}

@@ -3,6 +3,7 @@ import ./channel { Channel, Reach }
 import ./ship { Loading, Ship }
 import ./tide { Reading, Tide }
 import ./units { Depth, Level, Minute, Time, Tonnes }
+import ./windows { Conditions }
 
 pub fn reading(minute: Minute, height: Level) -> Reading {
   Reading { time: Time { minute }, height }
@@ -39,4 +40,13 @@ pub fn loaded_ship(name: Str, exporter: Str, full_draft: Depth) -> Ship {
 pub fn loading_ship(name: Str, exporter: Str, full_draft: Depth, tonnes: Tonnes) -> Ship {
   loading = Loading { tonnes, time: Time { minute: 0 }, tonnes_per_hour: 6000 }
   Ship { ..loaded_ship(name, exporter, full_draft), loading }
+}
+
+pub fn open_from(opens: Minute, closes: Minute) -> Conditions {
+  Conditions {
+    opens: Time { minute: opens },
+    closes: Time { minute: closes },
+    channel: one_reach(),
+    tide: one_tide(),
+  }
 }

@@ -1,0 +1,95 @@
+// Worth `worth` from minute `first` to `last`, on a tide of 100 minutes.
+fn bid(exporter: Size, first: Int, last: Int, worth: Int) -> Bid {
+  Bid {
+    exporter,
+    worths: List.filled_by(100, at => if first <= at <= last { worth } else { none }),
+  }
+}
+
+fn contest(take bids: List<Bid>) -> Contest {
+  bonuses = List.filled(2, List.filled(bids.size, 0))
+  Contest { bids, bonuses, gap: 30, max_departures: 99 }
+}
+
+fn order(contest: Contest) -> List<(Int, Int)> {
+  solve(contest).map(award => (Int(award.bid), award.minute))
+}
+
+test "no bids win no awards" { expect order(contest([])).is_empty() }
+
+test "a ship with a wide window makes way for one with a narrow window" {
+  expect order(contest([bid(0, 0, 99, 9), bid(0, 10, 10, 1)])) == [(1, 10), (0, 40)]
+}
+
+test "two ships can outweigh one that's worth more than either" {
+  expect order(contest([bid(0, 20, 20, 9), bid(0, 0, 0, 5), bid(0, 40, 40, 5)]))
+    == [(1, 0), (2, 40)]
+}
+
+test "a ship that's worth nothing still sails if there's room" {
+  expect order(contest([bid(0, 5, 99, 0)])) == [(0, 5)]
+}
+
+test "an exporter's second departure earns its second bonus" {
+  bids = [bid(0, 0, 30, 0), bid(0, 0, 30, 0), bid(1, 30, 30, 0)]
+  expect order(Contest { ..contest(bids), bonuses: [[9, 2], [3]] }) == [(0, 0), (2, 30)]
+}
+
+type Small = Int where 0 <= it <= 5
+
+data Drawn { is_second_exporter: Bool, worths: [Small?; 7] }
+
+fn drawn_contest(drawn: [Drawn], bonuses: [[Small; 5]; 2], gap: Small, limit: Small) -> Contest {
+  Contest {
+    bids: drawn.first_items(5).map(each => Bid {
+      exporter: if each.is_second_exporter { 1 } else { 0 },
+      worths: each.worths.map(worth => worth.map(small => Int(small))),
+    }),
+    bonuses: bonuses.map(row => row.map(bonus => Int(bonus)).sorted().reversed()),
+    gap: gap % 3 + 1,
+    max_departures: limit,
+  }
+}
+
+// Returns what these awards are worth, or none if they break a rule.
+fn score_of(contest: Contest, awards: [Award]) -> Score? {
+  if awards.size > contest.max_departures { return none }
+  var worth = 0, sailed = [0, 0]
+  for at, award in awards {
+    if awards[..at].any(
+      other => other.bid == award.bid or other.minute + contest.gap > award.minute
+    ) {
+      return none
+    }
+
+    exporter = contest.bids[award.bid].exporter
+    worth += (try contest.bids[award.bid].worths[award.minute])
+    worth += contest.bonuses[exporter][sailed[exporter]]
+    sailed[exporter] += 1
+  }
+
+  (worth, awards.size)
+}
+
+// Tries every ship at every minute after the awards so far.
+fn best_by_trying_all(contest: Contest, awards: List<Award>) -> Score {
+  var best = score_of(contest, awards) else return (0, 0)
+  for at, each in contest.bids {
+    for minute in 0..each.worths.size {
+      score = best_by_trying_all(contest, awards + [Award { bid: at, minute }])
+      if score > best { best = score }
+    }
+  }
+
+  best
+}
+
+test "the search finds what trying every schedule does" (
+  drawn: List<Drawn>,
+  bonuses: [[Small; 5]; 2],
+  gap: Small,
+  limit: Small,
+) {
+  problem = drawn_contest(drawn, bonuses, gap, limit)
+  expect score_of(problem, solve(problem)) == best_by_trying_all(problem, [])
+}

@@ -4,6 +4,14 @@ import ./units { Depth, Minutes, Time, Tonnes }
 // The latest report from the berth. For a ship that has finished, `time` is when it did.
 pub data Loading { tonnes: Tonnes, time: Time, tonnes_per_hour: Tonnes = 0 }
 
+// Returns the first minute by which this cargo is aboard.
+pub fn Loading.minute_of(self, cargo: Tonnes) -> Int {
+  require cargo == @tonnes or (cargo > @tonnes and @tonnes_per_hour > 0)
+
+  if cargo == @tonnes { return @time.minute }
+  @time.minute + ((cargo - @tonnes) * 60).ceil_div(@tonnes_per_hour)
+}
+
 // The cargo that sinks a ship by one centimetre.
 pub type Immersion = Decimal(2) where 0 < it <= 10_000
 

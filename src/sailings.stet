@@ -1,0 +1,57 @@
+// One ship's departure, and what makes it safe.
+import ./ship { Ship }
+import ./units { Depth, Metres, Time, Tonnes }
+import ./windows { Conditions, DraftTable }
+
+pub data Sailing {
+  departs: Time,    // when it enters the channel
+  clears: Time,     // when it leaves the last reach
+  loaded_by: Time,  // when its cargo is aboard, and loading stops
+  cargo: Tonnes,
+  forgone: Tonnes,  // the part of its full cargo that it leaves behind
+  draft: Depth,
+  least_clearance: Metres,
+}
+
+// Whether this ship could make this sailing, if it had the channel to itself.
+pub spec fn Sailing.is_sound(self, conditions: Conditions, vessel: Ship) -> Bool {
+  conditions.opens.minute <= @departs.minute <= conditions.closes.minute
+    and conditions.channel.is_clear(conditions.tide, @departs.minute, @draft.units)
+    and vessel.floats_within(@cargo, @draft.units)
+    and @cargo >= vessel.minimum_cargo
+    and vessel.can_load(@cargo, @departs.minute)
+    and @cargo + @forgone == vessel.full_cargo
+}
+
+// Returns the ship's sailing at this minute with as much as it can carry, or none if it can't
+// leave.
+pub fn at_minute(drafts: DraftTable, vessel: Ship, minute: Int) -> Sailing? {
+  require drafts.conditions.opens.minute <= minute <= drafts.conditions.closes.minute
+  claim if result is some(sailing) {
+    sailing.departs.minute == minute and sailing.is_sound(drafts.conditions, vessel)
+  }
+
+  (opens, channel) = (drafts.conditions.opens, drafts.conditions.channel)
+  deepest = drafts.deepest(minute)
+  cargo = try vessel.most_cargo(minute, deepest)
+  draft = vessel.draft_with(cargo)
+  Sailing {
+    departs: opens.with_minute(minute),
+    clears: opens.with_minute(minute + channel.passage_minutes()),
+    loaded_by: opens.with_minute(vessel.loading.minute_of(cargo)),
+    cargo,
+    forgone: vessel.full_cargo - cargo,
+    draft,
+    least_clearance: Metres.units(channel.clearance.units + deepest - draft.units),
+  }
+}
+
+// Returns the earliest sailing that leaves the least behind, or none if the ship has no window.
+pub fn fullest(drafts: DraftTable, vessel: Ship) -> Sailing? {
+  claim if result is some(sailing) { sailing.is_sound(drafts.conditions, vessel) }
+
+  cargoes = drafts.cargoes(vessel)
+  most = try cargoes.filter_map(cargo => cargo).max()
+  at = cargoes.find(most) else panic("the most is one of the cargoes")
+  at_minute(drafts, vessel, drafts.conditions.opens.minute + at)
+}

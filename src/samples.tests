@@ -1,5 +1,6 @@
 // A small port for the tests, with numbers that are easy to work out by hand.
 import ./channel { Channel, Reach }
+import ./requests { Weights }
 import ./ship { Loading, Ship }
 import ./tide { Reading, Tide }
 import ./units { Depth, Level, Minute, Time, Tonnes }
@@ -50,3 +51,5 @@ pub fn open_from(opens: Minute, closes: Minute) -> Conditions {
     tide: one_tide(),
   }
 }
+
+pub const usual_weights = Weights { waiting: 3000, blocked_berth: 2000, priority: 4000 }

@@ -1,0 +1,61 @@
+// What each ship could do with the channel to itself, which decides whether it's ready.
+import ./requests { Weights }
+import ./sailings { Sailing }
+import ./ship { Ship }
+import ./units { Tonnes }
+import ./windows { Conditions, DraftTable, Window }
+
+pub type Outcome =
+  | sails(Sailing)
+  | passed_over(Sailing)  // It was ready to make this sailing, but other ships got the departures.
+  | waits_for_cargo(Sailing)  // Even this, its fullest sailing, would leave too much behind.
+  | not_loaded  // It can't be at the channel with its minimum before the channel closes.
+  | too_deep  // Once it's loaded, there's never enough water.
+
+pub data ShipPlan {
+  name: Text,
+  exporter: Text,
+  full_windows: List<Window>,
+  lightest_cargo: Tonnes,
+  lightest_windows: List<Window>,
+  outcome: Outcome,
+}
+
+// Whether the sailing in this outcome, if it has one, is one that the ship could make.
+pub spec fn Outcome.is_sound(self, conditions: Conditions, vessel: Ship) -> Bool {
+  match self {
+    :sails(sailing) | :passed_over(sailing) | :waits_for_cargo(sailing) => {
+      sailing.is_sound(conditions, vessel)
+    }
+    :not_loaded | :too_deep => true
+  }
+}
+
+// Returns the ship's windows, and what becomes of it if it's given no departure.
+pub fn assess(drafts: DraftTable, weights: Weights, vessel: Ship) -> ShipPlan {
+  claim result.name == vessel.name and result.exporter == vessel.exporter
+  claim result.outcome is not :sails(_) and result.outcome.is_sound(drafts.conditions, vessel)
+
+  ShipPlan {
+    name: vessel.name,
+    exporter: vessel.exporter,
+    full_windows: drafts.windows(vessel, vessel.full_cargo),
+    lightest_cargo: vessel.lightest_cargo(),
+    lightest_windows: drafts.windows(vessel, vessel.lightest_cargo()),
+    outcome: reason_to_stay(drafts, weights, vessel),
+  }
+}
+
+fn reason_to_stay(drafts: DraftTable, weights: Weights, vessel: Ship) -> Outcome {
+  if vessel.most_loaded(drafts.conditions.closes.minute) is none { return :not_loaded }
+  sailing = sailings.fullest(drafts, vessel) else return :too_deep
+  is_ready = worth(weights, vessel, sailing.cargo) is not none
+  if is_ready { :passed_over(sailing) } else { :waits_for_cargo(sailing) }
+}
+
+// Returns the tonnes that are gained by sailing now with this cargo, or none if waiting is better.
+// Priority has no part in it, so an exporter's claim never pushes its own ship out too light.
+pub fn worth(weights: Weights, vessel: Ship, cargo: Tonnes) -> Int? {
+  gain = weights.cost_of_waiting(vessel) - (vessel.full_cargo - cargo)
+  if gain >= 0 { gain } else { none }
+}

@@ -1,0 +1,56 @@
+// All that the planner supplies for one high tide.
+import ./shares { Exporter }
+import ./ship { Ship }
+import ./units { Tonnes }
+import ./windows { Conditions }
+
+// Each weight is the cargo that the port would leave behind to gain one thing.
+pub data Weights {
+  waiting: Tonnes,        // a ship sails now, and not on a later tide
+  blocked_berth: Tonnes,  // the same again, for each ship that's queued for its berth
+  priority: Tonnes,       // a departure goes to an exporter that's one departure short
+}
+
+pub data Request {
+  conditions: Conditions,
+  max_departures: Size? = none,  // for a limit besides the gap, such as tugs or pilots
+  weights: Weights,
+  exporters: List<Exporter>,
+  ships: List<Ship>,
+}
+
+pub type Problem =
+  | repeated_exporter(Text)
+  | repeated_ship(Text)
+  | unknown_exporter(ship: Text, exporter: Text)
+
+pub Problem is Shown {
+  fn text(self) -> Text {
+    match self {
+      :repeated_exporter(name) => "the exporter {name} is listed twice"
+      :repeated_ship(name) => "the ship {name} is listed twice"
+      :unknown_exporter(vessel, name) => "the ship {vessel} has an unknown exporter, {name}"
+    }
+  }
+}
+
+// Returns what it costs to keep this ship for a later tide, which is also the most cargo that it
+// will leave behind to sail on this one.
+pub fn Weights.cost_of_waiting(self, vessel: Ship) -> Int {
+  @waiting + @blocked_berth * vessel.ships_waiting
+}
+
+// Fails unless each name stands for one exporter or one ship.
+pub fn Request.check_names(self) {
+  var exporters = Set<Text>(), ships = Set<Text>()
+  for exporter in @exporters {
+    if not exporters.add(exporter.name) { fail Problem.repeated_exporter(exporter.name) }
+  }
+
+  for vessel in @ships {
+    if not ships.add(vessel.name) { fail Problem.repeated_ship(vessel.name) }
+    if not exporters.has(vessel.exporter) {
+      fail Problem.unknown_exporter(vessel.name, vessel.exporter)
+    }
+  }
+}

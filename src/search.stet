@@ -49,6 +49,12 @@ pub fn solve(contest: Contest) -> List<Award> {
   contest.retrace(layers, best_group)
 }
 
+// Returns how many ships the tide has room for, whatever they're worth.
+pub fn most_departures(contest: Contest) -> Size {
+  bids = contest.bids.map(bid => Bid { ..bid, worths: bid.worths.map(worth => worth.map(_ => 0)) })
+  solve(Contest { ..contest, bids, bonuses: contest.bonuses.map(row => row.map(_ => 0)) }).size
+}
+
 // The empty group finishes a gap before minute 0, which leaves the channel free from the start.
 fn Contest.first_layer(self) -> Layer {
   Map.of_pairs([(Group(), [Finish { award: Award { bid: 0, minute: -@gap }, worth: 0 }])])

@@ -1,0 +1,108 @@
+import ./samples { loaded_ship, loading_ship, open_from, usual_weights }
+import ./units
+
+// With the sample port, a full ship of this draft can leave from minute 260 to 280, which has room
+// for only one.
+const deep: units.Depth = 17.60
+
+fn request_for(take ships: List<Ship>) -> Request {
+  Request {
+    conditions: open_from(0, 600),
+    weights: usual_weights,
+    exporters: [Exporter { name: "x", share: 60 }, Exporter { name: "y", share: 40 }],
+    ships,
+  }
+}
+
+// Each sailing's ship, minute and cargo forgone, in the request's order.
+fn departures(request: Request) -> List<(Text, Int, Int)> {
+  plan(request).ships.filter_map(entry => {
+    :sails(sailing) = entry.outcome else return none
+    (entry.name, Int(sailing.departs.minute), Int(sailing.forgone))
+  })
+}
+
+fn owed(proposal: Plan) -> Text { "{proposal.exporters.map(exporter => exporter.owed)}" }
+
+test "a port with no ships has an empty plan" {
+  request = request_for([])
+  expect plan(request)
+    == Plan { sailing_order: [], cargo_forgone: 0, ships: [], exporters: request.exporters }
+}
+
+test "the deepest ship gets the top of the tide" {
+  request = request_for([loaded_ship("a", "x", 17.30), loaded_ship("b", "y", 17.70)])
+  expect departures(request) == [("a", 230, 0), ("b", 270, 0)]
+}
+
+test "the larger share wins the only departure, and the other is owed" {
+  proposal = plan(request_for([loaded_ship("b", "y", deep), loaded_ship("a", "x", deep)]))
+  expect proposal.sailing_order == ["a"] and owed(proposal) == "[0.000, 0.400]"
+  expect proposal.ships[0].outcome is :passed_over(_)
+}
+
+test "priority that's owed outweighs a larger share" {
+  var request = request_for([loaded_ship("a", "x", deep), loaded_ship("b", "y", deep)])
+  request.exporters[1].owed = 0.4
+  proposal = plan(request)
+  expect proposal.sailing_order == ["b"] and owed(proposal) == "[0.600, 0.000]"
+}
+
+test "a blocked berth outweighs a larger share" {
+  blocking = Ship { ..loaded_ship("b", "y", deep), ships_waiting: 1 }
+  expect plan(request_for([loaded_ship("a", "x", deep), blocking])).sailing_order == ["b"]
+}
+
+test "a ship is lightened by just enough to make room for another" {
+  request = request_for([loading_ship("a", "x", deep, 80_000), loaded_ship("b", "y", deep)])
+  expect departures(request) == [("a", 250, 1000), ("b", 280, 0)]
+  expect plan(request).cargo_forgone == 1000
+}
+
+test "no ship is lightened below its minimum to make room" {
+  tight = Ship { ..loading_ship("a", "x", deep, 80_000), minimum_cargo: 99_001 }
+  expect departures(request_for([tight, loaded_ship("b", "y", deep)])) == [("a", 260, 0)]
+}
+
+test "no amount of priority sends a ship out lighter than waiting is worth" {
+  var request = request_for([loading_ship("a", "x", 18.01, 80_000)])
+  request.exporters[0].owed = 1000
+  expect plan(request).sailing_order.is_empty()
+}
+
+test "a ship that isn't ready earns no priority" {
+  unready = each(
+    loaded_ship("b", "y", 17.71),
+    loading_ship("b", "y", 16.00, 0),
+    loading_ship("b", "y", 18.01, 80_000),
+  )
+
+  expect owed(plan(request_for([loaded_ship("a", "x", deep), unready]))) == "[0.000, 0.000]"
+}
+
+test "a limit on departures holds though the channel has room" {
+  request = request_for([loaded_ship("a", "x", 15.00), loaded_ship("b", "y", 15.00)])
+  limit = each(0..4)
+  expect plan(Request { ..request, max_departures: limit }).sailing_order.size == min(limit, 2)
+}
+
+test "over many crowded tides, departures follow the shares and not the number of ships" {
+  var request = request_for([loaded_ship("x", "x", 17.50), loaded_ship("x again", "x", 17.50)])
+  for number in 0..4 { request.ships.push(loaded_ship("y {number}", "y", 17.50)) }
+
+  var sailed = 0, sailed_for_x = 0
+  for _ in 0..50 {
+    proposal = plan(request)
+    sailed += proposal.sailing_order.size
+    sailed_for_x += proposal.sailing_order.count(name => name.starts_with("x"))
+    request.exporters = proposal.exporters
+  }
+
+  expect sailed == 100 and sailed_for_x == 60
+}
+
+test "the check on spacing refuses ships that are too close, in either order" {
+  request = request_for([loaded_ship("a", "x", 17.30), loaded_ship("b", "y", 17.70)])
+  ships = plan(request).ships
+  expect keeps_gap(ships, 40) and not keeps_gap(ships, 41) and not keeps_gap(ships.reversed(), 41)
+}

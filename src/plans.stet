@@ -1,4 +1,5 @@
 // The library's main call, which plans one high tide.
+import json { Json }
 import ./prospects { ShipPlan }
 import ./requests { Request }
 import ./sailings
@@ -7,7 +8,7 @@ import ./shares { Exporter }
 import ./ship { Ship }
 import ./windows { DraftTable }
 
-pub data Plan {
+pub data Plan is Json {
   sailing_order: List<Text>,  // the names of the ships that sail, first to last
   cargo_forgone: Int,
   ships: List<ShipPlan>,      // in the request's order

@@ -1,4 +1,5 @@
 // All that the planner supplies for one high tide.
+import json { Json }
 import ./shares { Exporter }
 import ./ship { Ship }
 import ./units { Tonnes }
@@ -11,7 +12,7 @@ pub data Weights {
   priority: Tonnes,       // a departure goes to an exporter that's one departure short
 }
 
-pub data Request {
+pub data Request is Json {
   conditions: Conditions,
   max_departures: Size? = none,  // for a limit besides the gap, such as tugs or pilots
   weights: Weights,

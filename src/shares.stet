@@ -1,4 +1,5 @@
 // Each exporter's share of a tide's departures, and the priority that it carries to later tides.
+import json { Json }
 
 // A number of departures. A share of a few is seldom whole, so `.units` counts thousandths.
 pub type Departures = Decimal(3)
@@ -8,9 +9,15 @@ pub type Owed = Departures where 0 <= it <= 1_000_000
 // Only the proportions matter, so shares may be percentages or yearly tonnages.
 pub type Share = Decimal(2) where 0 <= it <= 1_000_000_000
 
-pub data Exporter { name: Text, share: Share, owed: Owed = 0 }
+pub data Exporter is Json { name: Text, share: Share, owed: Owed = 0 }
 
 pub data TooMuchOwed { exporter: Text }
+
+pub TooMuchOwed is Shown {
+  fn text(self) -> Text {
+    "the exporter {@exporter} would be owed over a million departures"
+  }
+}
 
 // Divides the departures in proportion to the shares. No exporter is due more departures than it
 // has ships `ready`, and what it can't use goes to the others. Each is rounded down.

@@ -4,11 +4,15 @@ import io
 import json
 import system
 import ./plans
+import ./report
 import ./requests { Request }
 
 // Proposes the departures for one high tide, from a request in JSON. With no FILE, it reads
 // standard input.
-data Options { file: cli.File? }
+data Options {
+  file: cli.File?,
+  json: Bool,  // print the plan as JSON
+}
 
 Options is cli.Cli { file as "FILE" }
 
@@ -26,7 +30,12 @@ fn main() -> u8 {
   // A misspelled field is refused, since skipping it would change the plan without a word.
   request = json.decode_strict<Request>(input) catch e { return report_error(1, "{e}") }
   plan = plans.plan(request) catch e { return report_error(1, "{e}") }
-  output = json.pretty(json.encode(plan)) + "\n"
+  output = if options.json {
+    json.pretty(json.encode(plan)) + "\n"
+  } else {
+    report.text(plan, request.conditions.opens)
+  }
+
   io.with_stdout(add => add(output)) catch e {
     return report_error(3, "the output is incomplete: {e}")
   }

@@ -2,6 +2,7 @@
 import server/scenarios { CommandResult, run_command, start_command }
 
 const example: [u8] = embed "../examples/morning.json"
+const example_plan: [u8] = embed "../examples/morning.txt"
 
 fn example_text() -> Text { example.utf8_lossy() }
 
@@ -10,9 +11,15 @@ fn with_tool(scene: fn()) {
   scenarios.run(main, autostart: false, files: [("morning.json", example_text())], scene)
 }
 
+test "the example prints its plan" with scenarios {
+  with_tool(() => {
+    expect run_command("morning.json") == CommandResult { stdout: example_plan.utf8_lossy() }
+  })
+}
+
 test "the plan in JSON has the exporters as the next request needs them" with scenarios {
   with_tool(() => {
-    plan = json.decode_strict<plans.Plan>(run_command("morning.json").stdout)
+    plan = json.decode_strict<plans.Plan>(run_command("morning.json --json").stdout)
     expect plan.sailing_order == ["Pacific Tern", "Cape Dunlin", "Iron Heron"]
     expect json.encode(plan.exporters[2]) == `{"name":"Mulga","share":20.00,"owed":1.000}`
   })

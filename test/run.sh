@@ -21,6 +21,9 @@ expect_text() {
 example="$(dirname "$0")/../examples/morning.json"
 
 expect_exit 0 "$PROGRAM" "$example"
+diff "${example%.json}.txt" out
+
+expect_exit 0 "$PROGRAM" --json "$example"
 expect_text out '"cargo_forgone": 610'
 
 echo '{}' > empty.json

@@ -6,12 +6,14 @@ import system
 import ./plans
 import ./report
 import ./requests { Request }
+import ./search
 
 // Proposes the departures for one high tide, from a request in JSON. With no FILE, it reads
 // standard input.
 data Options {
   file: cli.File?,
-  json: Bool,  // print the plan as JSON
+  json: Bool,                                     // print the plan as JSON
+  effort: search.Effort = search.default_effort,  // how long to search on a crowded tide
 }
 
 Options is cli.Cli { file as "FILE" }
@@ -29,7 +31,7 @@ fn main() -> u8 {
 
   // A misspelled field is refused, since skipping it would change the plan without a word.
   request = json.decode_strict<Request>(input) catch e { return report_error(1, "{e}") }
-  plan = plans.plan(request) catch e { return report_error(1, "{e}") }
+  plan = plans.plan(request, options.effort) catch e { return report_error(1, "{e}") }
   output = if options.json {
     json.pretty(json.encode(plan)) + "\n"
   } else {

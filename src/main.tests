@@ -76,3 +76,9 @@ test "a damaged request is planned or refused, without a panic" (position: u16, 
   request = json.decode_strict<Request>(input) catch _ { return }
   _ = plans.plan(request) catch _ { return }
 }
+
+test "a search that's cut short says so" with scenarios {
+  with_tool(() => {
+    expect run_command("morning.json --effort 1").stdout.contains("The search was cut short.")
+  })
+}

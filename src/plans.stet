@@ -3,7 +3,7 @@ import json { Json }
 import ./prospects { ShipPlan }
 import ./requests { Request }
 import ./sailings
-import ./search { Bid, Contest }
+import ./search { Bid, Contest, Effort, Solution }
 import ./shares { Exporter }
 import ./ship { Ship }
 import ./windows { DraftTable }
@@ -11,12 +11,13 @@ import ./windows { DraftTable }
 pub data Plan is Json {
   sailing_order: List<Text>,  // the names of the ships that sail, first to last
   cargo_forgone: Int,
-  ships: List<ShipPlan>,      // in the request's order
+  is_best: Bool,  // false if the search ran out of effort, so that a better order may exist
+  ships: List<ShipPlan>,  // in the request's order
   exporters: List<Exporter>,  // with what they're now owed, for the next tide's request
 }
 
-// Proposes the departures for one high tide.
-pub fn plan(request: Request) -> Plan {
+// Proposes the departures for one high tide. The effort only matters with over 17 ready ships.
+pub fn plan(request: Request, effort: Effort = search.default_effort) -> Plan {
   claim if succeeds { accounts_for_ships(request, result.ships) }
   claim if succeeds {
     keeps_gap(result.ships, request.conditions.channel.gap_minutes)
@@ -31,8 +32,9 @@ pub fn plan(request: Request) -> Plan {
   var ships = request.ships.map(vessel => prospects.assess(drafts, request.weights, vessel))
   ready = List.filled_by(ships.size, at => at).filter(at => ships[at].outcome is :passed_over(_))
 
+  solution = award_departures(request, drafts, ready, effort)
   var sailing_order = List<Text>(), cargo_forgone = 0
-  for award in search.solve(contest_among(request, drafts, ready)) {
+  for award in solution.awards {
     at = ready[award.bid]
     minute = request.conditions.opens.minute + award.minute
     sailing = sailings.at_minute(drafts, request.ships[at], minute)
@@ -47,7 +49,8 @@ pub fn plan(request: Request) -> Plan {
     panic("the search keeps ships a gap apart")
   }
 
-  Plan { sailing_order, cargo_forgone, exporters: settle(request.exporters, ships), ships }
+  exporters = settle(request.exporters, ships)
+  Plan { sailing_order, cargo_forgone, is_best: solution.is_best, ships, exporters }
 }
 
 // Whether each ship has one entry, and could make any sailing that the entry gives it.
@@ -98,8 +101,14 @@ fn keeps_gap(ships: [ShipPlan], gap: Int) -> Bool {
   true
 }
 
-// Prices each ready ship's departures, and each exporter's claims, in tonnes.
-fn contest_among(request: Request, drafts: DraftTable, ready: [Int]) -> Contest {
+// Prices each ready ship's departures, and each exporter's claims, in tonnes, and finds the order
+// that's worth most.
+fn award_departures(
+  request: Request,
+  drafts: DraftTable,
+  ready: [Int],
+  effort: Effort,
+) -> Solution {
   bids = ready.map(at => bid_for(request, drafts, request.ships[at]))
   fleets = List.filled_by(request.exporters.size, at => Size(bids.count(bid => bid.exporter == at)))
   unshared = Contest {
@@ -109,14 +118,17 @@ fn contest_among(request: Request, drafts: DraftTable, ready: [Int]) -> Contest 
     max_departures: request.max_departures else bids.size,
   }
 
-  dues = shares.divide(request.exporters, fleets, search.most_departures(unshared))
+  // The shares are of all the departures that the tide has room for.
+  room = search.most_departures(unshared, effort)
+  dues = shares.divide(request.exporters, fleets, room.awards.size)
   bonuses = List.filled_by(fleets.size, at => {
     List.filled_by(fleets[at], sailed => {
       request.exporters[at].shortfall(dues[at], sailed).units * request.weights.priority / 1000
     })
   })
 
-  Contest { ..unshared, bonuses }
+  best = search.solve(Contest { ..unshared, bonuses }, effort)
+  Solution { awards: best.awards, is_best: best.is_best and room.is_best }
 }
 
 fn bid_for(request: Request, drafts: DraftTable, vessel: Ship) -> Bid {

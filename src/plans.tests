@@ -26,8 +26,13 @@ fn owed(proposal: Plan) -> Text { "{proposal.exporters.map(exporter => exporter.
 
 test "a port with no ships has an empty plan" {
   request = request_for([])
-  expect plan(request)
-    == Plan { sailing_order: [], cargo_forgone: 0, ships: [], exporters: request.exporters }
+  expect plan(request) == Plan {
+    sailing_order: [],
+    cargo_forgone: 0,
+    is_best: true,
+    ships: [],
+    exporters: request.exporters,
+  }
 }
 
 test "the deepest ship gets the top of the tide" {

@@ -8,6 +8,10 @@ import ./windows { Window }
 // Times are on the clock of `opens`, and have their date only if it's another day.
 pub fn text(plan: Plan, opens: Time) -> Text {
   var sections: List<Text> = ["Departures from {opens}\n{sailing_order(plan, opens)}"]
+  if not plan.is_best {
+    sections.push("The search was cut short. This order is safe, but a better one may exist.\n")
+  }
+
   if plan.sailing_order.size < plan.ships.size { sections.push("Staying\n{staying(plan)}") }
   if not plan.ships.is_empty() { sections.push("Windows\n{window_table(plan, opens)}") }
   if not plan.exporters.is_empty() { sections.push("Priority for later tides\n{priority(plan)}") }

@@ -4,6 +4,9 @@
 // Once some ships have left, only two things matter to the rest: which ships those were, and when
 // the last one left. So the search builds up groups of ships, one ship at a time, and keeps for
 // each group the most that it can be worth by each minute.
+//
+// The groups double with each ship. So it drops those that can't beat the best order so far, and if
+// there are still too many, it keeps the most promising, and says that it may have missed the best.
 
 // A ship's worth at each minute, which is never negative, or none where it can't leave.
 pub data Bid { exporter: Size, worths: List<Int?> }
@@ -19,6 +22,20 @@ pub data Contest {
 
 pub data Award { bid: Size, minute: Int }
 
+pub data Solution {
+  awards: List<Award>,  // in sailing order
+  is_best: Bool,        // false if the effort ran out before every better order was ruled out
+}
+
+// Roughly how many times a search may add a ship to a group.
+pub type Effort = Int where it >= 1
+
+// This is enough to try every group of 17 ships.
+pub const default_effort = 10_000_000
+
+// A first pass with this few groups finds a good order, so that the second has one to beat.
+const quick_width = 16
+
 // The worth, and then the number of ships, so that a tie goes to the plan that sails more.
 type Score = (Int, Int)
 
@@ -31,28 +48,102 @@ type Group = List<Size>
 // For each group of one size, its finishes. Each is later than the one before it, and worth more.
 type Layer = Map<Group, List<Finish>>
 
-// Returns the best awards, in sailing order.
-pub fn solve(contest: Contest) -> List<Award> {
-  var layers: List<Layer> = [contest.first_layer()]
-  var best: Score = (0, 0), best_group = Group()
-  while layers.size <= contest.max_departures {
-    layer = contest.next_layer(layers[layers.size - 1])
-    if layer.is_empty() { break }
-    for group, finishes in layer {
-      score = (finishes[finishes.size - 1].worth, group.size)
-      if score > best { (best, best_group) = (score, group) }
-    }
+// The best order so far.
+data Leader { score: Score = (0, 0), awards: List<Award> = [] }
 
-    layers.push(layer)
-  }
+pub fn solve(contest: Contest, effort: Effort) -> Solution {
+  outlooks = contest.bids.map(bid => Outlook(bid))
+  width = max(1, effort / max(1, contest.bids.size).pow(2))
+  var leader = Leader {}
+  is_best = contest.improve(edit leader, outlooks, min(quick_width, width))
+    or contest.improve(edit leader, outlooks, width)
 
-  contest.retrace(layers, best_group)
+  Solution { awards: leader.awards, is_best }
 }
 
-// Returns how many ships the tide has room for, whatever they're worth.
-pub fn most_departures(contest: Contest) -> Size {
+// Returns an order with as many ships as the tide has room for, whatever they're worth.
+pub fn most_departures(contest: Contest, effort: Effort) -> Solution {
   bids = contest.bids.map(bid => Bid { ..bid, worths: bid.worths.map(worth => worth.map(_ => 0)) })
-  solve(Contest { ..contest, bids, bonuses: contest.bonuses.map(row => row.map(_ => 0)) }).size
+  solve(Contest { ..contest, bids, bonuses: contest.bonuses.map(row => row.map(_ => 0)) }, effort)
+}
+
+// Looks for a better order than the leader's, keeping `width` groups of each size. Returns whether
+// the leader is now sure to be the best.
+fn Contest.improve(self, edit leader: Leader, outlooks: [Outlook], width: Int) -> Bool {
+  var layers: List<Layer> = [@first_layer()]
+  var best_dropped: Score = (0, 0)
+  while layers.size <= @max_departures and not layers[layers.size - 1].is_empty() {
+    var hopefuls = List<Hopeful>()
+    for (group, finishes) in take @next_layer(layers[layers.size - 1]).into_list() {
+      last = finishes[finishes.size - 1]
+      if (last.worth, group.size) > leader.score {
+        leader = Leader { score: (last.worth, group.size), awards: @retrace(layers, group, last) }
+      }
+
+      hopefuls.push(Hopeful { ceiling: @ceiling(outlooks, group, finishes), group, finishes })
+    }
+
+    hopefuls.retain(hopeful => hopeful.ceiling > leader.score)
+    hopefuls.sort_by(hopeful => hopeful.rank())
+    if hopefuls.get(width) is some(dropped) { best_dropped = max(best_dropped, dropped.ceiling) }
+    layers.push(Map.of(hopefuls.first_items(width), hopeful => (hopeful.group, hopeful.finishes)))
+  }
+
+  best_dropped <= leader.score
+}
+
+// A group, with a score that no order that starts with it can exceed.
+data Hopeful { ceiling: Score, group: Group, finishes: List<Finish> }
+
+// The highest ceilings come first, and then the groups that free the channel soonest.
+fn Hopeful.rank(self) -> (Int, Int, Int) { (-@ceiling.0, -@ceiling.1, @finishes[0].award.minute) }
+
+// For each minute up to the last at which a ship can leave, the most that it's worth from then on.
+data Outlook { best_from: List<Int> }
+
+fn Outlook.new(bid: Bid) -> Outlook {
+  var best_from = List<Int>()
+  for worth in reverse bid.worths {
+    if best_from.last() is some(later) {
+      best_from.push(max(later, worth else later))
+    } else if worth is some(last) {
+      best_from.push(last)
+    }
+  }
+
+  Outlook { best_from: best_from.reversed() }
+}
+
+// Supposes that the group is at its best and yet finishes at its earliest, and that each other ship
+// is at its best in any turn before its window closes. Ships with deadlines are then best chosen
+// greedily, each taking the latest turn that's free.
+fn Contest.ceiling(self, outlooks: [Outlook], group: Group, finishes: [Finish]) -> Score {
+  start = finishes[0].award.minute + @gap
+  var sailed = List.filled(@bonuses.size, 0)
+  for bid in group { sailed[@bids[bid].exporter] += 1 }
+
+  var others = List<(Int, Int)>(), bonuses = List<Int>()
+  for bid, outlook in outlooks {
+    best = outlook.best_from.get(start) else continue
+    if group.has(bid) { continue }
+    others.push((best, (outlook.best_from.size - 1 - start) / @gap))
+    exporter = @bids[bid].exporter
+    bonuses.push(@bonuses[exporter][sailed[exporter]])
+    sailed[exporter] += 1
+  }
+
+  others.sort_by_int(other => -other.0)
+  var is_taken = List.filled(min(others.size, @max_departures - group.size), false)
+  var worth = finishes[finishes.size - 1].worth, added = 0
+  for (best, last_turn) in others {
+    turn = is_taken.first_items(last_turn + 1).find_last_where(taken => not taken) else continue
+    is_taken[turn] = true
+    worth += best
+    added += 1
+  }
+
+  bonuses.sort()
+  (worth + bonuses.last_items(added).sum(), group.size + added)
 }
 
 // The empty group finishes a gap before minute 0, which leaves the channel free from the start.
@@ -123,15 +214,15 @@ fn keep_if_better(edit finishes: List<Finish>, later: Finish) {
   finishes.push(later)
 }
 
-// Reads a group's best order from the layers, starting at its last ship.
-fn Contest.retrace(self, layers: [Layer], take group: Group) -> List<Award> {
-  var awards = List<Award>(), latest = Int.max_value()
-  while not group.is_empty() {
-    finish = layers[group.size][group].last_where(each => each.award.minute <= latest)
+// Reads from the layers the order in which a group reaches this finish.
+fn Contest.retrace(self, layers: [Layer], take group: Group, last: Finish) -> List<Award> {
+  var awards: List<Award> = [last.award]
+  while group.size > 1 {
+    behind = awards[awards.size - 1]
+    group.retain(member => member != behind.bid)
+    ahead = layers[group.size][group].last_where(each => each.award.minute + @gap <= behind.minute)
       else panic("every finish follows one in the layer before")
-    awards.push(finish.award)
-    latest = finish.award.minute - @gap
-    group.retain(member => member != finish.award.bid)
+    awards.push(ahead.award)
   }
 
   awards.reversed()

@@ -12,7 +12,7 @@ fn contest(take bids: List<Bid>) -> Contest {
 }
 
 fn order(contest: Contest) -> List<(Int, Int)> {
-  solve(contest).map(award => (Int(award.bid), award.minute))
+  solve(contest, default_effort).awards.map(award => (Int(award.bid), award.minute))
 }
 
 test "no bids win no awards" { expect order(contest([])).is_empty() }
@@ -91,5 +91,16 @@ test "the search finds what trying every schedule does" (
   limit: Small,
 ) {
   problem = drawn_contest(drawn, bonuses, gap, limit)
-  expect score_of(problem, solve(problem)) == best_by_trying_all(problem, [])
+  best = best_by_trying_all(problem, [])
+  full = solve(problem, default_effort)
+  expect full.is_best and score_of(problem, full.awards) == best
+
+  // With the least effort it still keeps the rules, and only calls an order the best if it is.
+  hurried = solve(problem, 1)
+  expect score_of(problem, hurried.awards) is some(score) and (score == best or not hurried.is_best)
+}
+
+test "the default effort drops no group of 17 ships" {
+  groups_of_eight = 24_310
+  expect default_effort / 17.pow(2) >= groups_of_eight
 }

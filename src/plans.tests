@@ -1,5 +1,8 @@
+import time
 import ./samples { loaded_ship, loading_ship, open_from, usual_weights }
 import ./units
+import ./channel
+import ./report
 
 // With the sample port, a full ship of this draft can leave from minute 260 to 280, which has room
 // for only one.
@@ -110,4 +113,32 @@ test "the check on spacing refuses ships that are too close, in either order" {
   request = request_for([loaded_ship("a", "x", 17.30), loaded_ship("b", "y", 17.70)])
   ships = plan(request).ships
   expect keeps_gap(ships, 40) and not keeps_gap(ships, 41) and not keeps_gap(ships.reversed(), 41)
+}
+
+test "numbers from the ends of their ranges are planned without a panic" (
+  ships: List<Ship>,
+  weights: requests.Weights,
+  exporters: (Exporter, Exporter),
+  heights: (units.Level, units.Level),
+  depth: units.Level,
+  clearance: units.Depth,
+  gap_minutes: units.PositiveMinutes,
+  offset: time.Offset,
+) {
+  var request = Request { ..request_for([]), weights }
+  request.exporters = [Exporter { ..exporters.0, name: "0" }, Exporter { ..exporters.1, name: "1" }]
+  for at, vessel in ships.first_items(5) {
+    request.ships.push(Ship { ..vessel, name: "{at}", exporter: "{at % 2}" })
+  }
+
+  reaches: channel.Reaches = [channel.Reach { name: "", depth, minutes: 9 }]
+  request.conditions = windows.Conditions {
+    opens: units.Time { minute: 0, offset },
+    closes: units.Time { minute: 60 },
+    channel: channel.Channel { reaches, clearance, gap_minutes },
+    tide: [samples.reading(-1_000_000_000, heights.0), samples.reading(4_000_000_000, heights.1)],
+  }
+
+  proposal = plan(request) catch shares.TooMuchOwed(_) { return }
+  expect report.text(proposal, request.conditions.opens).starts_with("Departures")
 }

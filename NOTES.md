@@ -23,3 +23,24 @@ SPEC.md is a brief, so each of these was decided here. The owner may want anothe
 4. No ship is planned with ore that it can't have loaded in time, or without ore that's already aboard.
 5. An exporter earns priority only when its ship was ready and was passed over.
 6. Every ship is accounted for once: it sails, or the plan says why it stays.
+
+## Other rules
+- A request is one tide, so `opens` and `closes` are at most 25 hours apart. If they span two high
+  waters, those are shared out as one.
+- The channel is taken to be free from `opens`. If another ship has just left, the planner sets
+  `opens` a gap after it.
+- The clearance is all that's allowed for squat, swell and heel. The planner includes those in it.
+- Rounding favours safety: the tide is rounded down to a centimetre, a draft up to a centimetre, and
+  cargo down to a tonne.
+- A ship that can't sail full on any tide waits until its cost of waiting covers the cargo forgone.
+  To send it, the planner lowers its `full_cargo` and `full_draft`, or raises the weights.
+- The plan doesn't say when a ship that stays should stop loading, since it knows only this tide.
+- Of two orders that are worth the same, the one with more ships wins. Any other tie goes the same
+  way each time for the same request. An order's ships leave as early as its worth allows.
+- What an exporter is due is rounded down to a thousandth of a departure.
+- Priority doesn't expire. An exporter with a share of 0 never earns any, and its ships compete on
+  their own worth and on what it's already owed.
+- A request is refused if it has an unknown field, a repeated name, an unknown exporter, or a ship
+  whose `tonnes_per_cm` would lift it out of the water when it's empty.
+- Numbers have ranges far beyond any real port, such as 10 million tonnes, and a refusal names the
+  range. A plan that would leave an exporter owed over a million departures is refused too.

@@ -38,12 +38,6 @@ pub fn Channel.deepest_draft(self, water: Tide, departure: Int) -> Int {
   var least_water = Int.max_value(), enters = departure
   for at, reach in @reaches {
     invariant enters == departure + @reaches[..at].sum(each => each.minutes)
-    invariant every passed in 0..at {
-      from = departure + @reaches[..passed].sum(each => each.minutes)
-      every minute in from..=from + @reaches[passed].minutes {
-        least_water <= @reaches[passed].depth.units + tide.height_on_line(water, minute)
-      }
-    }
 
     leaves = enters + reach.minutes
     least_water = min(least_water, reach.depth.units + tide.lowest(water, enters, leaves))

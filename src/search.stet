@@ -53,13 +53,16 @@ data Leader { score: Score = (0, 0), awards: List<Award> = [] }
 
 pub fn solve(contest: Contest, effort: Effort) -> Solution {
   outlooks = contest.bids.map(bid => Outlook(bid))
-  width = max(1, effort / max(1, contest.bids.size).pow(2))
+  width = width_for(effort, contest.bids.size)
   var leader = Leader {}
   is_best = contest.improve(edit leader, outlooks, min(quick_width, width))
     or contest.improve(edit leader, outlooks, width)
 
   Solution { awards: leader.awards, is_best }
 }
+
+// Returns how many groups of each size the effort pays for.
+fn width_for(effort: Effort, bid_count: Size) -> Int { max(1, effort / max(1, bid_count).pow(2)) }
 
 // Returns an order with as many ships as the tide has room for, whatever they're worth.
 pub fn most_departures(contest: Contest, effort: Effort) -> Solution {

@@ -100,7 +100,11 @@ test "the search finds what trying every schedule does" (
   expect score_of(problem, hurried.awards) is some(score) and (score == best or not hurried.is_best)
 }
 
-test "the default effort drops no group of 17 ships" {
-  groups_of_eight = 24_310
-  expect default_effort / 17.pow(2) >= groups_of_eight
+test "the default effort drops no group of up to 17 ships" {
+  ships = each(0..=17)
+  var groups = 1
+  for size in 0..=ships {
+    expect width_for(default_effort, ships) >= groups
+    groups = groups * (ships - size) / (size + 1)
+  }
 }

@@ -1,3 +1,6 @@
+import random
+import ./exhaustive { has_ship }
+
 // Worth `worth` from minute `first` to `last`, on a tide of 100 minutes.
 fn bid(exporter: Size, first: Int, last: Int, worth: Int) -> Bid {
   Bid {
@@ -98,6 +101,71 @@ test "the search finds what trying every schedule does" (
   // With the least effort it still keeps the rules, and only calls an order the best if it is.
   hurried = solve(problem, 1)
   expect score_of(problem, hurried.awards) is some(score) and (score == best or not hurried.is_best)
+}
+
+const crowded_minutes = 24
+
+// Has 9 to 13 ships with uneven worths, which is more than the search's first pass can settle.
+fn crowded_contest(seed: Int) -> Contest {
+  var rng = random.new(u64(seed))
+  bids = List.filled_by(9 + seed % 5, _ => {
+    (first, last) = (rng.below(12), crowded_minutes - 1 - rng.below(12))
+    Bid {
+      exporter: rng.below(2),
+      worths: List.filled_by(crowded_minutes, minute => {
+        if first <= minute <= last and rng.below(3) > 0 { rng.below(30) } else { none }
+      }),
+    }
+  })
+
+  Contest {
+    bonuses: List.filled_by(2, _ => List.filled_by(13, _ => rng.below(9)).sorted().reversed()),
+    bids,
+    gap: 2 + rng.below(3),
+    max_departures: 4 + rng.below(10),
+  }
+}
+
+// Returns the score of each set of ships that can sail.
+fn scores_of_sets(contest: Contest) -> List<Score> {
+  worths = contest.bids.map(each => each.worths)
+  var scores = List<Score>()
+  for set, most in exhaustive.worth_of_each_set(worths, crowded_minutes, contest.gap) {
+    var worth = most else continue, sailed = [0, 0]
+    for at, each in contest.bids {
+      if not has_ship(set, at) { continue }
+      worth += contest.bonuses[each.exporter][sailed[each.exporter]]
+      sailed[each.exporter] += 1
+    }
+
+    if sailed.sum() <= contest.max_departures { scores.push((worth, sailed.sum())) }
+  }
+
+  scores
+}
+
+test "on a crowded tide, the search finds what trying every set of ships does" {
+  var improved_by_second_pass = 0
+  for seed in 0..200 {
+    problem = crowded_contest(seed)
+    scores = scores_of_sets(problem)
+    full = solve(problem, default_effort)
+    expect full.is_best and score_of(problem, full.awards) == scores.max()
+
+    room = most_departures(problem, default_effort)
+    expect room.is_best and score_of(problem, room.awards)?.1 == scores.map(score => score.1).max()
+
+    // With less effort it still keeps the rules, and only calls an order the best if it is.
+    for width in [1, quick_width, quick_width + 1, 4 * quick_width] {
+      hurried = solve(problem, width * problem.bids.size.pow(2))
+      score = score_of(problem, hurried.awards)
+      expect score is not none and (score == scores.max() or not hurried.is_best)
+      if width == quick_width and score != scores.max() { improved_by_second_pass += 1 }
+    }
+  }
+
+  // If the first pass found all of these by itself, they would say nothing of the second.
+  expect improved_by_second_pass >= 40
 }
 
 test "the default effort drops no group of up to 17 ships" {

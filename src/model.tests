@@ -2,9 +2,11 @@
 // The model is written from the README's words, and calls none of the library's functions.
 import random
 import ./channel { Channel, Reach }
+import ./exhaustive
 import ./plans { Plan }
 import ./requests { Request, Weights }
 import ./samples { reading }
+import ./search
 import ./shares { Exporter, Owed, Share }
 import ./ship { Immersion, Loading, Ship }
 import ./units { Depth, Level, Time }
@@ -16,6 +18,7 @@ const last_minute = 8
 // The numbers are close together, so that most ports have ships that compete.
 fn small_port(seed: Int) -> Request {
   var rng = random.new(u64(seed))
+  exporter_count = 2 + seed % 3
   reaches = List.filled_by(1 + rng.below(2), _ => {
     Reach { name: "", depth: Level.units(100 + rng.below(3)), minutes: 1 + rng.below(2) }
   })
@@ -33,17 +36,36 @@ fn small_port(seed: Int) -> Request {
       blocked_berth: rng.below(4),
       priority: rng.below(12),
     },
-    exporters: ["x", "y"].map(name => {
-      Exporter { name, share: Share.units(rng.below(5)), owed: Owed.units(rng.below(4) * 400) }
-    }),
-    ships: List.filled_by(2 + rng.below(3), number => small_ship(edit rng, "{number}")),
+    exporters: List.filled_by(exporter_count, number => small_exporter(edit rng, number)),
+    ships: List.filled_by(2 + rng.below(3), number => small_ship(edit rng, number, exporter_count)),
   }
 }
 
-fn small_ship(edit rng: random.Rng, name: Str) -> Ship {
+// Has 9 to 13 ships, which is too many to try every schedule of, and 3 to 5 exporters.
+fn crowded_port(seed: Int) -> Request {
+  var rng = random.new(u64(seed)), request = small_port(seed)
+  exporter_count = 3 + seed % 3
+  request.conditions.tide = List.filled_by(11, at => reading(at * 3, Level.units(rng.below(9))))
+  request.conditions.closes.minute = 24
+  request.max_departures = if rng.below(4) == 0 { 4 + rng.below(4) } else { none }
+  request.exporters = List.filled_by(exporter_count, number => small_exporter(edit rng, number))
+  request.ships =
+    List.filled_by(9 + seed % 5, number => small_ship(edit rng, number, exporter_count))
+  request
+}
+
+fn small_exporter(edit rng: random.Rng, number: Int) -> Exporter {
+  Exporter {
+    name: "exporter {number}",
+    share: Share.units(rng.below(5)),
+    owed: Owed.units(rng.below(4) * 400),
+  }
+}
+
+fn small_ship(edit rng: random.Rng, number: Int, exporter_count: Int) -> Ship {
   Ship {
-    name,
-    exporter: if rng.below(2) == 0 { "x" } else { "y" },
+    name: "ship {number}",
+    exporter: "exporter {rng.below(exporter_count)}",
     full_cargo: 100,
     minimum_cargo: 100 - rng.below(10),
     full_draft: Depth.units(98 + rng.below(7)),
@@ -118,7 +140,7 @@ data Choice { ship: Int, minute: Int, gain: Int }
 fn choices(request: Request) -> List<Choice> {
   var found = List<Choice>()
   for at, vessel in request.ships {
-    for minute in 0..=last_minute {
+    for minute in 0..=request.conditions.closes.minute {
       cargo =
         from_to(85, 100).filter(each => can_sail(request, vessel, minute, each)).max() else continue
       gained = gain(request, vessel, cargo)
@@ -151,26 +173,67 @@ fn ships_among(request: Request, exporter: Int, some_choices: [Choice]) -> Int {
   })
 }
 
-// In thousandths. With two exporters, each is due its share or what the other can't use.
+// In thousandths. An exporter is due its share of what's left once any set of the others has had a
+// departure for each ready ship, whichever set leaves it most.
 fn due(request: Request, all: [Choice], exporter: Int, departures: Int) -> Int {
-  (own, other) =
-    (request.exporters[exporter].share.units, request.exporters[1 - exporter].share.units)
+  own = request.exporters[exporter].share.units
   if own == 0 { return 0 }
-  left_over = departures - ships_among(request, 1 - exporter, all)
-  by_share = departures * 1000 * own / (own + other)
-  min(ships_among(request, exporter, all) * 1000, max(by_share, left_over * 1000))
+  var most = 0
+  for served in 0..(1 << request.exporters.size) {
+    var left = departures, shares = 0
+    for at, other in request.exporters {
+      if at != exporter and (served >> at) & 1 == 1 {
+        left -= ships_among(request, at, all)
+      } else {
+        shares += other.share.units
+      }
+    }
+
+    most = max(most, left * 1000 * own / shares)
+  }
+
+  min(ships_among(request, exporter, all) * 1000, most)
 }
 
-fn worth(request: Request, all: [Choice], room: Int, schedule: [Choice]) -> Int {
-  var total = schedule.sum(choice => choice.gain)
-  for at, exporter in request.exporters {
-    short = exporter.owed.units + due(request, all, at, room)
-    for earlier in 0..ships_among(request, at, schedule) {
-      total += max(0, short - earlier * 1000) * request.weights.priority / 1000
+// For each exporter, the tonnes that priority adds if it gets no departures, then one, and so on.
+fn priority_worths(request: Request, all: [Choice], room: Int) -> List<List<Int>> {
+  List.filled_by(request.exporters.size, at => {
+    short = request.exporters[at].owed.units + due(request, all, at, room)
+    var totals: List<Int> = [0]
+    for earlier in 0..request.ships.size {
+      added = max(0, short - earlier * 1000) * request.weights.priority / 1000
+      totals.push(totals[earlier] + added)
     }
+
+    totals
+  })
+}
+
+// What these ships' departures are worth for their exporters' priority.
+fn priority_worth(request: Request, worths: [List<Int>], ships: [Int]) -> Int {
+  var total = 0
+  for at, exporter in request.exporters {
+    total += worths[at][ships.count(ship => request.ships[ship].exporter == exporter.name)]
   }
 
   total
+}
+
+// The schedule's whole worth, and then its number of ships, which breaks a tie.
+fn score(request: Request, worths: [List<Int>], schedule: [Choice]) -> (Int, Int) {
+  (
+    schedule.sum(choice => choice.gain) + priority_worth(request, worths, order(schedule)),
+    schedule.size,
+  )
+}
+
+fn order(schedule: [Choice]) -> List<Int> { schedule.map(choice => choice.ship) }
+
+fn check_priority(request: Request, all: [Choice], schedule: [Choice], plan: Plan) {
+  for at, exporter in request.exporters {
+    earned = due(request, all, at, schedule.size) - ships_among(request, at, schedule) * 1000
+    expect plan.exporters[at].owed.units == max(0, exporter.owed.units + earned)
+  }
 }
 
 // Checks the figures of each sailing in the plan, and returns them in the plan's order.
@@ -198,13 +261,55 @@ test "the plan is the schedule that's worth most, and settles the priority" {
     (schedule, possible) = (planned(request, plan), schedules(request, all, []))
     expect plan.is_best and possible.has(schedule)
 
-    room = possible.map(each => each.size).max() else 0
-    expect possible.map(each => (worth(request, all, room, each), each.size)).max()
-      == (worth(request, all, room, schedule), schedule.size)
+    worths = priority_worths(request, all, possible.map(each => each.size).max() else 0)
+    best = score(request, worths, schedule)
+    expect possible.map(each => score(request, worths, each)).max() == best
+    check_priority(request, all, schedule, plan)
 
-    for at, exporter in request.exporters {
-      earned = due(request, all, at, schedule.size) - ships_among(request, at, schedule) * 1000
-      expect plan.exporters[at].owed.units == max(0, exporter.owed.units + earned)
+    // No ship could leave sooner in the same order at the same worth.
+    for other in possible {
+      if order(other) == order(schedule) and score(request, worths, other) == best {
+        for at, choice in schedule { expect choice.minute <= other[at].minute }
+      }
+    }
+  }
+}
+
+// Every set of ships that can all sail, with the most that they gain.
+fn possible_sets(request: Request, all: [Choice]) -> List<(List<Int>, Int)> {
+  (count, minutes) = (request.ships.size, request.conditions.closes.minute + 1)
+  var gains = List.filled(count, List<Int?>.filled(minutes, none))
+  for choice in all { gains[choice.ship][choice.minute] = choice.gain }
+
+  var found = List<(List<Int>, Int)>()
+  gap = request.conditions.channel.gap_minutes
+  for set, most in exhaustive.worth_of_each_set(gains, minutes, gap) {
+    gained = most else continue
+    ships = from_to(0, count - 1).filter(ship => exhaustive.has_ship(set, ship))
+    if ships.size <= (request.max_departures else count) { found.push((ships, gained)) }
+  }
+
+  found
+}
+
+test "a crowded port's plan is the best unless it says otherwise, and settles the priority" {
+  // At an effort of 500, this port's order is searched in full, but its room is counted too low.
+  miscounted = 3865
+  for seed in from_to(0, 199) + [miscounted] {
+    request = crowded_port(seed)
+    all = choices(request)
+    possible = possible_sets(request, all)
+    worths = priority_worths(request, all, possible.map(set => set.0.size).max() else 0)
+    best = possible
+      .map(((ships, gained)) => (gained + priority_worth(request, worths, ships), ships.size))
+      .max()
+
+    for effort in [1, 500, search.default_effort] {
+      plan = plans.plan(request, effort)
+      schedule = planned(request, plan)
+      expect plan.is_best or effort < search.default_effort
+      if plan.is_best { expect score(request, worths, schedule) == best }
+      check_priority(request, all, schedule, plan)
     }
   }
 }

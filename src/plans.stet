@@ -54,11 +54,11 @@ pub fn plan(request: Request, effort: Effort = search.default_effort) -> Plan {
   Plan { sailing_order, cargo_forgone, is_best: solution.is_best, ships, exporters }
 }
 
-// Whether each ship has one entry, and could make any sailing that the entry gives it.
+// Whether each ship has one entry, with its windows, and could make any sailing that the entry
+// gives it.
 pub spec fn accounts_for_ships(request: Request, ships: [ShipPlan]) -> Bool {
   ships.size == request.ships.size and every at, vessel in request.ships {
-    ships[at].name == vessel.name
-      and ships[at].exporter == vessel.exporter
+    ships[at].describes(request.conditions, vessel)
       and ships[at].outcome.is_sound(request.conditions, vessel)
   }
 }

@@ -31,9 +31,18 @@ pub spec fn Outcome.is_sound(self, conditions: Conditions, vessel: Ship) -> Bool
   }
 }
 
+// Whether this entry is the ship's, and has its windows for a full load and for the lightest.
+pub spec fn ShipPlan.describes(self, conditions: Conditions, vessel: Ship) -> Bool {
+  @name == vessel.name
+    and @exporter == vessel.exporter
+    and @lightest_cargo == max(vessel.minimum_cargo, vessel.loading.tonnes)
+    and conditions.has_windows(vessel, vessel.full_cargo, @full_windows)
+    and conditions.has_windows(vessel, @lightest_cargo, @lightest_windows)
+}
+
 // Returns the ship's windows, and what becomes of it if it's given no departure.
 pub fn assess(drafts: DraftTable, weights: Weights, vessel: Ship) -> ShipPlan {
-  claim result.name == vessel.name and result.exporter == vessel.exporter
+  claim result.describes(drafts.conditions, vessel)
   claim result.outcome is not :sails(_) and result.outcome.is_sound(drafts.conditions, vessel)
 
   ShipPlan {

@@ -39,6 +39,13 @@ pub spec fn Ship.floats_within(self, cargo: Int, draft: Int) -> Bool {
   (@full_draft.units - draft) * @tonnes_per_cm.units <= (@full_cargo - cargo) * 100
 }
 
+// The draft with this cargo, rounded up to a centimetre.
+pub spec fn Ship.draft_in_cm(self, cargo: Int) -> Int {
+  claim every draft: Int { @floats_within(cargo, draft) == (result <= draft) }
+
+  @full_draft.units - ((@full_cargo - cargo) * 100).floor_div(@tonnes_per_cm.units)
+}
+
 // Returns the draft with this cargo, rounded up to a centimetre.
 pub fn Ship.draft_with(self, cargo: Tonnes) -> Depth {
   require cargo <= @full_cargo

@@ -38,6 +38,7 @@ pub fn height_at(tide: Tide, minute: Int) -> Int {
 pub fn lowest(tide: Tide, first: Int, last: Int) -> Int {
   require first <= last, covers(tide, first, last)
   claim every minute in first..=last { result <= height_on_line(tide, minute) }
+  claim any minute in first..=last { result == height_on_line(tide, minute) }
 
   var least = height_at(tide, last)
   for minute in first..last { least = min(least, height_at(tide, minute)) }

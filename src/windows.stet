@@ -12,14 +12,41 @@ pub data Conditions { opens: Time, closes: Time, channel: Channel, tide: Tide }
     tides.covers(tide, opens.minute, closes.minute + channel.passage_minutes()),
     "the tide's readings must run from opens until a ship that leaves at closes is out"
 
+// Whether the ship could leave at this minute with this cargo, if it had the channel to itself.
+pub spec fn Conditions.can_sail(self, vessel: Ship, cargo: Int, minute: Int) -> Bool {
+  @opens.minute <= minute <= @closes.minute
+    and cargo >= vessel.minimum_cargo
+    and vessel.can_load(cargo, minute)
+    and @channel.is_clear(@tide, minute, vessel.draft_in_cm(cargo))
+}
+
 // A ship can leave at any minute from `opens` to `closes`, inclusive.
 pub data Window { opens: Time, closes: Time }
+
+// Whether the windows hold every minute at which the ship could leave with this cargo, and no
+// other. They're in order, with a break between each and the next.
+pub spec fn Conditions.has_windows(self, vessel: Ship, cargo: Int, found: [Window]) -> Bool {
+  opaque
+  are_apart(found)
+    and every minute: Int { is_within(found, minute) == @can_sail(vessel, cargo, minute) }
+}
+
+spec fn is_within(found: [Window], minute: Int) -> Bool {
+  any window in found { window.opens.minute <= minute <= window.closes.minute }
+}
+
+spec fn are_apart(found: [Window]) -> Bool {
+  every at, window in found {
+    window.opens.minute <= window.closes.minute
+      and (at == 0 or found[at - 1].closes.minute + 1 < window.opens.minute)
+  }
+}
 
 // The deepest draft for each minute of the tide, which is worked out once for all the ships.
 pub type DraftTable { pub readonly conditions: Conditions, drafts: List<Int> }
   claim @drafts.size == @conditions.closes.minute - @conditions.opens.minute + 1
   claim every at, draft in @drafts {
-    @conditions.channel.is_clear(@conditions.tide, @conditions.opens.minute + at, draft)
+    @conditions.channel.is_deepest(@conditions.tide, @conditions.opens.minute + at, draft)
   }
 
 pub fn DraftTable.new(conditions: Conditions) -> DraftTable {
@@ -37,32 +64,78 @@ pub fn DraftTable.new(conditions: Conditions) -> DraftTable {
 // Returns the deepest draft that can leave at this minute, in centimetres.
 pub fn DraftTable.deepest(self, minute: Int) -> Int {
   require @conditions.opens.minute <= minute <= @conditions.closes.minute
-  claim @conditions.channel.is_clear(@conditions.tide, minute, result)
+  claim @conditions.channel.is_deepest(@conditions.tide, minute, result)
 
   @drafts[minute - @conditions.opens.minute]
 }
 
+// Whether the ship can leave at this minute with any cargo from its lightest up to `most`, and no
+// other. If `most` is none, it can't leave at all.
+pub spec fn Conditions.is_most_cargo(self, vessel: Ship, minute: Int, most: Tonnes?) -> Bool {
+  (if most is some(tonnes) { @can_sail(vessel, tonnes, minute) }) and every cargo: Tonnes {
+    @can_sail(vessel, cargo, minute)
+      == (most is some(tonnes) and vessel.lightest_cargo() <= cargo <= tonnes)
+  }
+}
+
+// Returns the most that the ship can sail with at this minute, or none if it can't leave.
+pub fn DraftTable.most_cargo(self, vessel: Ship, minute: Int) -> Tonnes? {
+  require @conditions.opens.minute <= minute <= @conditions.closes.minute
+  claim @conditions.is_most_cargo(vessel, minute, result)
+
+  vessel.most_cargo(minute, @deepest(minute))
+}
+
 // Returns the most that the ship can sail with at each minute, starting at `opens`.
 pub fn DraftTable.cargoes(self, vessel: Ship) -> List<Tonnes?> {
-  first = @conditions.opens.minute
-  List.filled_by(@drafts.size, at => vessel.most_cargo(first + at, @drafts[at]))
+  claim result.size == @conditions.closes.minute - @conditions.opens.minute + 1
+  claim every at, most in result {
+    @conditions.is_most_cargo(vessel, @conditions.opens.minute + at, most)
+  }
+
+  List.filled_by(@drafts.size, at => @most_cargo(vessel, @conditions.opens.minute + at))
 }
 
 // Returns when the ship could leave with this cargo, if it had the channel to itself. A lighter
 // cargo is aboard sooner and needs less water, so its windows are wider. There are none for a cargo
 // that it may not sail with, and there may be several where the tide has a double peak.
 pub fn DraftTable.windows(self, vessel: Ship, cargo: Tonnes) -> List<Window> {
+  claim @conditions.has_windows(vessel, cargo, result)
+
   var found = List<Window>()
   if cargo < vessel.lightest_cargo() { return found }
   for at, most in @cargoes(vessel) {
-    if most is not some(tonnes) or tonnes < cargo { continue }
-    time = @conditions.opens.with_minute(@conditions.opens.minute + at)
-    if edit found.last() is some(window) and window.closes.minute + 1 == time.minute {
-      window.closes = time
-    } else {
-      found.push(Window { opens: time, closes: time })
+    spec now = @conditions.opens.minute + at
+
+    invariant are_apart(found) and every window in found { window.closes.minute < now }
+    invariant every minute: Int {
+      is_within(found, minute) == (minute < now and @conditions.can_sail(vessel, cargo, minute))
     }
+
+    prove @conditions.can_sail(vessel, cargo, now) == (most is some(tonnes) and cargo <= tonnes)
+    if most is not some(tonnes) or tonnes < cargo { continue }
+    add_minute(edit found, @conditions.opens.with_minute(@conditions.opens.minute + at))
   }
 
   found
+}
+
+// Stretches the last window to take in this minute, or starts another if there's a break.
+fn add_minute(edit found: List<Window>, time: Time) {
+  proved require are_apart(found), every window in found { window.closes.minute < time.minute }
+  claim are_apart(found) and every window in found { window.closes.minute <= time.minute }
+  claim every minute: Int {
+    is_within(found, minute) == (minute == time.minute or is_within(old found, minute))
+  }
+
+  if edit found.last() is some(window) and window.closes.minute + 1 == time.minute {
+    window.closes = time
+  } else {
+    found.push(Window { opens: time, closes: time })
+  }
+
+  prove found[found.size - 1].closes == time
+  prove every at, earlier in old found {
+    found[at].opens == earlier.opens and found[at].closes.minute >= earlier.closes.minute
+  }
 }

@@ -25,9 +25,36 @@ pub data ShipPlan {
 pub spec fn Outcome.is_sound(self, conditions: Conditions, vessel: Ship) -> Bool {
   match self {
     :sails(sailing) | :passed_over(sailing) | :waits_for_cargo(sailing) => {
-      sailing.is_sound(conditions, vessel)
+      sailing.is_sound(conditions, vessel) and sailing.is_exact(conditions, vessel)
     }
     :not_loaded | :too_deep => true
+  }
+}
+
+// Whether the ship could sail on this tide with the channel to itself, at a load that's worth it.
+pub spec fn is_ready(conditions: Conditions, weights: Weights, vessel: Ship) -> Bool {
+  any minute: Int {
+    any cargo: Tonnes {
+      conditions.can_sail(vessel, cargo, minute) and weights.is_worth_sailing(vessel, cargo)
+    }
+  }
+}
+
+// Whether this outcome is true of the ship. Just the ships that are ready sail or are passed over.
+pub spec fn Outcome.is_justified(
+  self,
+  conditions: Conditions,
+  weights: Weights,
+  vessel: Ship,
+) -> Bool {
+  loads_in_time = vessel.can_load(vessel.lightest_cargo(), conditions.closes.minute)
+  (self is :sails(_) | :passed_over(_)) == is_ready(conditions, weights, vessel) and match self {
+    :sails(sailing) | :passed_over(sailing) => weights.is_worth_sailing(vessel, sailing.cargo)
+    :waits_for_cargo(sailing) => not weights.is_worth_sailing(vessel, sailing.cargo)
+    :not_loaded => not loads_in_time
+    :too_deep => loads_in_time and every minute: Int {
+      every cargo: Tonnes { not conditions.can_sail(vessel, cargo, minute) }
+    }
   }
 }
 
@@ -44,6 +71,7 @@ pub spec fn ShipPlan.describes(self, conditions: Conditions, vessel: Ship) -> Bo
 pub fn assess(drafts: DraftTable, weights: Weights, vessel: Ship) -> ShipPlan {
   claim result.describes(drafts.conditions, vessel)
   claim result.outcome is not :sails(_) and result.outcome.is_sound(drafts.conditions, vessel)
+  claim result.outcome.is_justified(drafts.conditions, weights, vessel)
 
   ShipPlan {
     name: vessel.name,
@@ -58,13 +86,15 @@ pub fn assess(drafts: DraftTable, weights: Weights, vessel: Ship) -> ShipPlan {
 fn reason_to_stay(drafts: DraftTable, weights: Weights, vessel: Ship) -> Outcome {
   if vessel.most_loaded(drafts.conditions.closes.minute) is none { return :not_loaded }
   sailing = sailings.fullest(drafts, vessel) else return :too_deep
-  is_ready = worth(weights, vessel, sailing.cargo) is not none
-  if is_ready { :passed_over(sailing) } else { :waits_for_cargo(sailing) }
+  is_worth_it = worth(weights, vessel, sailing.cargo) is not none
+  if is_worth_it { :passed_over(sailing) } else { :waits_for_cargo(sailing) }
 }
 
 // Returns the tonnes that are gained by sailing now with this cargo, or none if waiting is better.
 // Priority has no part in it, so an exporter's claim never pushes its own ship out too light.
 pub fn worth(weights: Weights, vessel: Ship, cargo: Tonnes) -> Int? {
+  claim (result is not none) == weights.is_worth_sailing(vessel, cargo)
+
   gain = weights.cost_of_waiting(vessel) - (vessel.full_cargo - cargo)
   if gain >= 0 { gain } else { none }
 }

@@ -35,6 +35,11 @@ pub Problem is Shown {
   }
 }
 
+// Whether sailing with this cargo leaves no more behind than it would cost to keep the ship.
+pub spec fn Weights.is_worth_sailing(self, vessel: Ship, cargo: Int) -> Bool {
+  vessel.full_cargo - cargo <= @waiting + @blocked_berth * vessel.ships_waiting
+}
+
 // Returns what it costs to keep this ship for a later tide, which is also the most cargo that it
 // will leave behind to sail on this one.
 pub fn Weights.cost_of_waiting(self, vessel: Ship) -> Int {

@@ -23,17 +23,33 @@ pub spec fn Sailing.is_sound(self, conditions: Conditions, vessel: Ship) -> Bool
     and @cargo + @forgone == vessel.full_cargo
 }
 
+// Whether the ship carries all that it could at that minute, and the other figures are exact.
+pub spec fn Sailing.is_exact(self, conditions: Conditions, vessel: Ship) -> Bool {
+  (channel, loading) = (conditions.channel, vessel.loading)
+  spare = @least_clearance.units - channel.clearance.units
+  conditions.is_most_cargo(vessel, @departs.minute, @cargo)
+    and @draft.units == vessel.draft_in_cm(@cargo)
+    and channel.is_deepest(conditions.tide, @departs.minute, @draft.units + spare)
+    and @clears.minute == @departs.minute + channel.reaches.sum(reach => reach.minutes)
+    and loading.is_aboard(@cargo, @loaded_by.minute)
+    and not loading.is_aboard(@cargo, @loaded_by.minute - 1)
+}
+
 // Returns the ship's sailing at this minute with as much as it can carry, or none if it can't
 // leave.
 pub fn at_minute(drafts: DraftTable, vessel: Ship, minute: Int) -> Sailing? {
   require drafts.conditions.opens.minute <= minute <= drafts.conditions.closes.minute
   claim if result is some(sailing) {
-    sailing.departs.minute == minute and sailing.is_sound(drafts.conditions, vessel)
+    sailing.departs.minute == minute
+      and sailing.is_sound(drafts.conditions, vessel)
+      and sailing.is_exact(drafts.conditions, vessel)
   }
+
+  claim drafts.conditions.is_most_cargo(vessel, minute, result?.cargo)
 
   (opens, channel) = (drafts.conditions.opens, drafts.conditions.channel)
   deepest = drafts.deepest(minute)
-  cargo = try vessel.most_cargo(minute, deepest)
+  cargo = try drafts.most_cargo(vessel, minute)
   draft = vessel.draft_with(cargo)
   Sailing {
     departs: opens.with_minute(minute),
@@ -48,7 +64,17 @@ pub fn at_minute(drafts: DraftTable, vessel: Ship, minute: Int) -> Sailing? {
 
 // Returns the earliest sailing that leaves the least behind, or none if the ship has no window.
 pub fn fullest(drafts: DraftTable, vessel: Ship) -> Sailing? {
-  claim if result is some(sailing) { sailing.is_sound(drafts.conditions, vessel) }
+  claim if result is some(sailing) {
+    sailing.is_sound(drafts.conditions, vessel) and sailing.is_exact(drafts.conditions, vessel)
+  }
+
+  claim every minute: Int {
+    every cargo: Tonnes {
+      if drafts.conditions.can_sail(vessel, cargo, minute) {
+        result is some(sailing) and cargo <= sailing.cargo
+      }
+    }
+  }
 
   cargoes = drafts.cargoes(vessel)
   most = try cargoes.filter_map(cargo => cargo).max()

@@ -4,9 +4,15 @@ import ./units { Depth, Minutes, Time, Tonnes }
 // The latest report from the berth. For a ship that has finished, `time` is when it did.
 pub data Loading { tonnes: Tonnes, time: Time, tonnes_per_hour: Tonnes = 0 }
 
+// Whether this cargo can be aboard by this minute, going by the report.
+pub spec fn Loading.is_aboard(self, cargo: Int, minute: Int) -> Bool {
+  minute >= @time.minute and (cargo - @tonnes) * 60 <= (minute - @time.minute) * @tonnes_per_hour
+}
+
 // Returns the first minute by which this cargo is aboard.
 pub fn Loading.minute_of(self, cargo: Tonnes) -> Int {
   require cargo == @tonnes or (cargo > @tonnes and @tonnes_per_hour > 0)
+  claim @is_aboard(cargo, result) and not @is_aboard(cargo, result - 1)
 
   if cargo == @tonnes { return @time.minute }
   @time.minute + ((cargo - @tonnes) * 60).ceil_div(@tonnes_per_hour)
@@ -56,10 +62,8 @@ pub fn Ship.draft_with(self, cargo: Tonnes) -> Depth {
 
 // Whether the ship can have this cargo aboard, and be at the channel by `departure`.
 pub spec fn Ship.can_load(self, cargo: Int, departure: Int) -> Bool {
-  minutes = departure - @minutes_to_leave - @loading.time.minute
-  minutes >= 0
-    and @loading.tonnes <= cargo <= @full_cargo
-    and (cargo - @loading.tonnes) * 60 <= minutes * @loading.tonnes_per_hour
+  @loading.tonnes <= cargo <= @full_cargo
+    and @loading.is_aboard(cargo, departure - @minutes_to_leave)
 }
 
 // Returns the most that can be aboard for this departure, or none if the ship can't be at the

@@ -1,11 +1,12 @@
 // The library's main call, which plans one high tide.
 import json { Json }
-import ./prospects { ShipPlan }
+import ./prospects { Outcome, ShipPlan }
 import ./requests { Request }
-import ./sailings
-import ./search { Bid, Contest, Effort, Solution }
+import ./sailings { Sailing }
+import ./search { Award, Bid, Contest, Effort, Solution }
 import ./shares { Exporter }
 import ./ship { Ship }
+import ./units { Tonnes }
 import ./windows { DraftTable }
 
 pub data Plan is Json {
@@ -24,6 +25,12 @@ pub fn plan(request: Request, effort: Effort = search.default_effort) -> Plan {
     keeps_gap(result.ships, request.conditions.channel.gap_minutes)
   }
 
+  claim if succeeds and request.max_departures is some(limit) {
+    result.ships.count(entry => entry.outcome is :sails(_)) <= limit
+  }
+
+  claim if succeeds { is_sailing_order(result.sailing_order, result.ships) }
+  claim if succeeds { result.cargo_forgone == total_forgone(result.ships) }
   claim if succeeds {
     only_passed_over_earn(request.exporters, result.exporters, result.ships)
   }
@@ -34,22 +41,7 @@ pub fn plan(request: Request, effort: Effort = search.default_effort) -> Plan {
   ready = List.filled_by(ships.size, at => at).filter(at => ships[at].outcome is :passed_over(_))
 
   solution = award_departures(request, drafts, ready, effort)
-  var sailing_order = List<Text>(), cargo_forgone = 0
-  for award in solution.awards {
-    at = ready[award.bid]
-    minute = request.conditions.opens.minute + award.minute
-    sailing = sailings.at_minute(drafts, request.ships[at], minute)
-      else panic("the search only awards a minute at which the ship can leave")
-    ships[at].outcome = :sails(sailing)
-    sailing_order.push(ships[at].name)
-    cargo_forgone += sailing.forgone
-  }
-
-  // The search isn't proved, so its spacing is checked.
-  if not keeps_gap(ships, request.conditions.channel.gap_minutes) {
-    panic("the search keeps ships a gap apart")
-  }
-
+  (sailing_order, cargo_forgone) = send_off(request, drafts, ready, solution.awards, edit ships)
   exporters = settle(request.exporters, ships)
   Plan { sailing_order, cargo_forgone, is_best: solution.is_best, ships, exporters }
 }
@@ -60,6 +52,7 @@ pub spec fn accounts_for_ships(request: Request, ships: [ShipPlan]) -> Bool {
   ships.size == request.ships.size and every at, vessel in request.ships {
     ships[at].describes(request.conditions, vessel)
       and ships[at].outcome.is_sound(request.conditions, vessel)
+      and ships[at].outcome.is_justified(request.conditions, request.weights, vessel)
   }
 }
 
@@ -81,25 +74,119 @@ pub spec fn only_passed_over_earn(
   }
 }
 
-fn keeps_gap(ships: [ShipPlan], gap: Int) -> Bool {
-  claim result == every i in 0..ships.size {
+// Whether every two ships that sail leave at least the gap apart.
+pub spec fn keeps_gap(ships: [ShipPlan], gap: Int) -> Bool {
+  every i in 0..ships.size {
     every j in 0..i {
       if ships[i].outcome is :sails(a) and ships[j].outcome is :sails(b) {
         (a.departs.minute - b.departs.minute).abs() >= gap
       }
     }
   }
+}
 
-  for i, entry in ships {
-    :sails(a) = entry.outcome else continue
-    for other in ships[..i] {
-      if other.outcome is :sails(b) and (a.departs.minute - b.departs.minute).abs() < gap {
-        return false
+// Whether the names are those of the ships that sail, once each, from the first to leave to the
+// last.
+pub spec fn is_sailing_order(names: [Text], ships: [ShipPlan]) -> Bool {
+  names.size == ships.count(entry => entry.outcome is :sails(_))
+    and (every entry in ships { names.has(entry.name) == (entry.outcome is :sails(_)) })
+    and every at, name in names {
+      departure_of(name, ships) is some(minute) and every ahead in 0..at {
+        departure_of(names[ahead], ships) is some(earlier) and earlier < minute
       }
     }
+}
+
+spec fn departure_of(name: Str, ships: [ShipPlan]) -> Int? {
+  at = try ships.find_where(entry => entry.name == name)
+  if ships[at].outcome is :sails(sailing) { sailing.departs.minute } else { none }
+}
+
+pub spec fn total_forgone(ships: [ShipPlan]) -> Int {
+  ships.sum(entry => if entry.outcome is :sails(sailing) { sailing.forgone } else { 0 })
+}
+
+// Whether each award is of a minute at which its ship is willing to leave, and they keep the gap.
+spec fn can_grant(request: Request, ready: [Int], awards: [Award]) -> Bool {
+  every at, award in awards {
+    ready.get(award.bid) is some(ship)
+      and request.ships.get(ship) is some(vessel)
+      and is_willing(request, vessel, request.conditions.opens.minute + award.minute)
+      and every ahead in 0..at {
+        awards[ahead].bid != award.bid
+          and awards[ahead].minute + request.conditions.channel.gap_minutes <= award.minute
+      }
+  }
+}
+
+spec fn is_willing(request: Request, vessel: Ship, minute: Int) -> Bool {
+  any cargo: Tonnes {
+    request.conditions.can_sail(vessel, cargo, minute)
+      and request.weights.is_worth_sailing(vessel, cargo)
+  }
+}
+
+// Writes each award in its ship's entry. Returns the sailing order and the cargo forgone.
+fn send_off(
+  request: Request,
+  drafts: DraftTable,
+  ready: [Int],
+  awards: [Award],
+  edit ships: List<ShipPlan>,
+) -> (List<Text>, Int) {
+  proved require drafts.conditions == request.conditions, ships.all_distinct(entry => entry.name)
+  proved require ready.all_distinct(at => at), can_grant(request, ready, awards)
+  proved require accounts_for_ships(request, ships),
+    not ships.any(entry => entry.outcome is :sails(_))
+  claim accounts_for_ships(request, ships)
+  claim keeps_gap(ships, request.conditions.channel.gap_minutes)
+  claim result.0.size == awards.size and is_sailing_order(result.0, ships)
+  claim result.1 == total_forgone(ships)
+
+  var sailing_order = List<Text>(), cargo_forgone = 0
+  for done, award in awards {
+    invariant accounts_for_ships(request, ships)
+    invariant every at, entry in ships { entry.name == (old ships)[at].name }
+    invariant sailing_order.size == done
+      and ships.count(entry => entry.outcome is :sails(_)) == done
+    invariant cargo_forgone == total_forgone(ships)
+    invariant every turn in 0..done {
+      entry = ships[ready[awards[turn].bid]]
+      sailing_order[turn] == entry.name
+        and entry.outcome is :sails(sailing)
+        and sailing.departs.minute == request.conditions.opens.minute + awards[turn].minute
+    }
+
+    invariant every at, entry in ships {
+      if entry.outcome is :sails(_) {
+        any turn in 0..done { ready[awards[turn].bid] == at }
+      }
+    }
+
+    at = ready[award.bid]
+    sailing = sailing_for(request, drafts, request.ships[at], award)
+    ships[at].outcome = :sails(sailing)
+    sailing_order.push(ships[at].name)
+    cargo_forgone += sailing.forgone
   }
 
-  true
+  prove every turn, name in sailing_order {
+    departure_of(name, ships) == request.conditions.opens.minute + awards[turn].minute
+  }
+
+  (sailing_order, cargo_forgone)
+}
+
+fn sailing_for(request: Request, drafts: DraftTable, vessel: Ship, award: Award) -> Sailing {
+  proved require drafts.conditions == request.conditions
+  proved require is_willing(request, vessel, request.conditions.opens.minute + award.minute)
+  claim result.departs.minute == request.conditions.opens.minute + award.minute
+  claim Outcome.sails(result).is_sound(request.conditions, vessel)
+  claim Outcome.sails(result).is_justified(request.conditions, request.weights, vessel)
+
+  sailing = sailings.at_minute(drafts, vessel, request.conditions.opens.minute + award.minute)
+  prove sailing is not none  // so that no claim on the plan rests on this panic
+  sailing else panic("the search only awards a minute at which the ship can leave")
 }
 
 // Prices each ready ship's departures, and each exporter's claims, in tonnes, and finds the order
@@ -110,6 +197,10 @@ fn award_departures(
   ready: [Int],
   effort: Effort,
 ) -> Solution {
+  proved require drafts.conditions == request.conditions
+  claim can_grant(request, ready, result.awards)
+  claim if request.max_departures is some(limit) { result.awards.size <= limit }
+
   bids = ready.map(at => bid_for(request, drafts, request.ships[at]))
   fleets = List.filled_by(request.exporters.size, at => Size(bids.count(bid => bid.exporter == at)))
   unshared = Contest {
@@ -133,6 +224,12 @@ fn award_departures(
 }
 
 fn bid_for(request: Request, drafts: DraftTable, vessel: Ship) -> Bid {
+  proved require drafts.conditions == request.conditions
+  claim every minute: Int {
+    (result.worths.get(minute) is some(some(_)))
+      == is_willing(request, vessel, request.conditions.opens.minute + minute)
+  }
+
   Bid {
     exporter: request.exporters.find_where(exporter => exporter.name == vessel.exporter)
       else panic("the names were checked"),

@@ -109,12 +109,6 @@ test "over many crowded tides, departures follow the shares and not the number o
   expect sailed == 100 and sailed_for_x == 60
 }
 
-test "the check on spacing refuses ships that are too close, in either order" {
-  request = request_for([loaded_ship("a", "x", 17.30), loaded_ship("b", "y", 17.70)])
-  ships = plan(request).ships
-  expect keeps_gap(ships, 40) and not keeps_gap(ships, 41) and not keeps_gap(ships.reversed(), 41)
-}
-
 test "numbers from the ends of their ranges are planned without a panic" (
   ships: List<Ship>,
   weights: requests.Weights,

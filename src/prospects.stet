@@ -23,6 +23,7 @@ pub data ShipPlan {
 
 // Whether the sailing in this outcome, if it has one, is one that the ship could make.
 pub spec fn Outcome.is_sound(self, conditions: Conditions, vessel: Ship) -> Bool {
+  opaque
   match self {
     :sails(sailing) | :passed_over(sailing) | :waits_for_cargo(sailing) => {
       sailing.is_sound(conditions, vessel) and sailing.is_exact(conditions, vessel)
@@ -47,6 +48,7 @@ pub spec fn Outcome.is_justified(
   weights: Weights,
   vessel: Ship,
 ) -> Bool {
+  opaque
   loads_in_time = vessel.can_load(vessel.lightest_cargo(), conditions.closes.minute)
   (self is :sails(_) | :passed_over(_)) == is_ready(conditions, weights, vessel) and match self {
     :sails(sailing) | :passed_over(sailing) => weights.is_worth_sailing(vessel, sailing.cargo)

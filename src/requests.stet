@@ -46,8 +46,18 @@ pub fn Weights.cost_of_waiting(self, vessel: Ship) -> Int {
   @waiting + @blocked_berth * vessel.ships_waiting
 }
 
+pub spec fn Request.has_good_names(self) -> Bool {
+  @exporters.all_distinct(exporter => exporter.name)
+    and @ships.all_distinct(vessel => vessel.name)
+    and every vessel in @ships {
+      any exporter in @exporters { exporter.name == vessel.exporter }
+    }
+}
+
 // Fails unless each name stands for one exporter or one ship.
 pub fn Request.check_names(self) {
+  claim succeeds == @has_good_names()
+
   var exporters = Set<Text>(), ships = Set<Text>()
   for exporter in @exporters {
     if not exporters.add(exporter.name) { fail Problem.repeated_exporter(exporter.name) }

@@ -22,6 +22,21 @@ pub data Contest {
 
 pub data Award { bid: Size, minute: Int }
 
+// Whether the ship has a worth at the minute that it's awarded.
+pub spec fn Contest.can_leave(self, award: Award) -> Bool {
+  @bids.get(award.bid) is some(bid) and bid.worths.get(award.minute) is some(some(_))
+}
+
+// Whether these awards keep the rules: each ship leaves once, when it can, and a gap behind all
+// those ahead of it, and there are no more than the limit.
+pub spec fn Contest.allows(self, awards: [Award]) -> Bool {
+  awards.size <= @max_departures and every at, award in awards {
+    @can_leave(award) and every ahead in 0..at {
+      awards[ahead].bid != award.bid and awards[ahead].minute + @gap <= award.minute
+    }
+  }
+}
+
 pub data Solution {
   awards: List<Award>,  // in sailing order
   is_best: Bool,        // false if the effort ran out before every better order was ruled out
@@ -48,10 +63,38 @@ type Group = List<Size>
 // For each group of one size, its finishes. Each is later than the one before it, and worth more.
 type Layer = Map<Group, List<Finish>>
 
+// Whether a ship of the group can make this finish, a gap after one that the rest of the group has
+// in the layer before.
+spec fn Contest.can_finish(self, before: Layer, group: Group, finish: Finish) -> Bool {
+  @can_leave(finish.award)
+    and group.has(finish.award.bid)
+    and before.get(group.filter(member => member != finish.award.bid)) is some(earlier)
+    and @can_follow(earlier, finish)
+}
+
+spec fn Contest.can_follow(self, earlier: [Finish], finish: Finish) -> Bool {
+  any ahead in earlier { ahead.award.minute + @gap <= finish.award.minute }
+}
+
+spec fn Contest.can_finish_all(self, before: Layer, group: Group, finishes: [Finish]) -> Bool {
+  every finish in finishes { @can_finish(before, group, finish) }
+}
+
+// Whether each layer has the groups of its own size, and all their finishes lead back to the first.
+spec fn Contest.can_retrace(self, layers: [Layer]) -> Bool {
+  every size, layer in layers {
+    every group, finishes in layer {
+      group.size == size and (size == 0 or @can_finish_all(layers[size - 1], group, finishes))
+    }
+  }
+}
+
 // The best order so far.
 data Leader { score: Score = (0, 0), awards: List<Award> = [] }
 
 pub fn solve(contest: Contest, effort: Effort) -> Solution {
+  claim contest.allows(result.awards)
+
   outlooks = contest.bids.map(bid => Outlook(bid))
   width = width_for(effort, contest.bids.size)
   var leader = Leader {}
@@ -73,11 +116,22 @@ pub fn most_departures(contest: Contest, effort: Effort) -> Solution {
 // Looks for a better order than the leader's, keeping `width` groups of each size. Returns whether
 // the leader is now sure to be the best.
 fn Contest.improve(self, edit leader: Leader, outlooks: [Outlook], width: Int) -> Bool {
+  claim if @allows(old leader.awards) { @allows(leader.awards) }
+
   var layers: List<Layer> = [@first_layer()]
   var best_dropped: Score = (0, 0)
   while layers.size <= @max_departures and not layers[layers.size - 1].is_empty() {
+    invariant layers.size >= 1 and @can_retrace(layers)
+    invariant if @allows(old leader.awards) { @allows(leader.awards) }
+
     var hopefuls = List<Hopeful>()
     for (group, finishes) in take @next_layer(layers[layers.size - 1]).into_list() {
+      invariant if @allows(old leader.awards) { @allows(leader.awards) }
+      invariant every hopeful in hopefuls {
+        hopeful.group.size == layers.size
+          and @can_finish_all(layers[layers.size - 1], hopeful.group, hopeful.finishes)
+      }
+
       last = finishes[finishes.size - 1]
       if (last.worth, group.size) > leader.score {
         leader = Leader { score: (last.worth, group.size), awards: @retrace(layers, group, last) }
@@ -154,11 +208,24 @@ fn Contest.first_layer(self) -> Layer {
   Map.of_pairs([(Group(), [Finish { award: Award { bid: 0, minute: -@gap }, worth: 0 }])])
 }
 
+spec fn Contest.is_next_layer(self, before: Layer, layer: Layer) -> Bool {
+  every group, finishes in layer {
+    @can_finish_all(before, group, finishes)
+      and any smaller, _ in before { group.size == smaller.size + 1 }
+  }
+}
+
 // Adds each ship to each group that it can follow.
 fn Contest.next_layer(self, layer: Layer) -> Layer {
+  claim @is_next_layer(layer, result)
+
   var next = Layer()
   for group, finishes in layer {
+    invariant @is_next_layer(layer, next)
+
     for bid in 0..@bids.size {
+      invariant @is_next_layer(layer, next)
+
       if group.has(bid) { continue }
       exporter = @bids[bid].exporter
       bonus = @bonuses[exporter][group.count(member => @bids[member].exporter == exporter)]
@@ -167,6 +234,8 @@ fn Contest.next_layer(self, layer: Layer) -> Layer {
 
       var larger = copy group
       larger.insert(group.partition_point(member => member < bid), bid)
+      prove larger.filter(member => member != bid) == group
+      prove @can_finish_all(layer, larger, found)
       edit known = next.get_or_insert(larger, [])
       known = merge(known, found)
     }
@@ -177,6 +246,10 @@ fn Contest.next_layer(self, layer: Layer) -> Layer {
 
 // Returns the finishes in which this bid leaves after a group that has the `earlier` ones.
 fn Contest.follow(self, earlier: [Finish], bid: Size, bonus: Int) -> List<Finish> {
+  claim every finish in result {
+    finish.award.bid == bid and @can_leave(finish.award) and @can_follow(earlier, finish)
+  }
+
   worths = @bids[bid].worths
   var found = List<Finish>(), ahead = 0
   for minute in earlier[0].award.minute + @gap..worths.size {
@@ -193,6 +266,8 @@ fn Contest.follow(self, earlier: [Finish], bid: Size, bonus: Int) -> List<Finish
 
 // Combines two lists of one group's finishes.
 fn merge(left: [Finish], right: [Finish]) -> List<Finish> {
+  claim every finish in result { left.has(finish) or right.has(finish) }
+
   var merged = List<Finish>(), i = 0, j = 0
   while i < left.size or j < right.size {
     if j == right.size or (i < left.size and left[i].comes_before(right[j])) {
@@ -219,13 +294,30 @@ fn keep_if_better(edit finishes: List<Finish>, later: Finish) {
 
 // Reads from the layers the order in which a group reaches this finish.
 fn Contest.retrace(self, layers: [Layer], take group: Group, last: Finish) -> List<Award> {
+  proved require 1 <= layers.size <= @max_departures, group.size == layers.size
+  proved require @can_retrace(layers), @can_finish(layers[layers.size - 1], group, last)
+  claim @allows(result) and result.size == layers.size
+  claim never panics
+
   var awards: List<Award> = [last.award]
+  spec var finish = last
   while group.size > 1 {
+    invariant awards.size >= 1 and group.size >= 1 and awards.size + group.size == layers.size + 1
+    invariant awards[awards.size - 1] == finish.award
+    invariant @can_finish(layers[group.size - 1], group, finish)
+    invariant every at in 0..awards.size - 1 { not group.has(awards[at].bid) }
+    invariant every at, award in awards {
+      @can_leave(award) and every later in 0..at {
+        awards[later].bid != award.bid and award.minute + @gap <= awards[later].minute
+      }
+    }
+
     behind = awards[awards.size - 1]
     group.retain(member => member != behind.bid)
-    ahead = layers[group.size][group].last_where(each => each.award.minute + @gap <= behind.minute)
+    ahead = layers[group.size][group].last_where(each => each.award.minute <= behind.minute - @gap)
       else panic("every finish follows one in the layer before")
     awards.push(ahead.award)
+    spec finish = ahead
   }
 
   awards.reversed()

@@ -278,7 +278,7 @@ test "the plan is the schedule that's worth most, and settles the priority" {
 // Every set of ships that can all sail, with the most that they gain.
 fn possible_sets(request: Request, all: [Choice]) -> List<(List<Int>, Int)> {
   (count, minutes) = (request.ships.size, request.conditions.closes.minute + 1)
-  var gains = List.filled(count, List<Int?>.filled(minutes, none))
+  var gains = List.filled(count, List<search.Worth?>.filled(minutes, none))
   for choice in all { gains[choice.ship][choice.minute] = choice.gain }
 
   var found = List<(List<Int>, Int)>()

@@ -3,7 +3,7 @@ import json { Json }
 import ./prospects { Outcome, ShipPlan }
 import ./requests { Request }
 import ./sailings { Sailing }
-import ./search { Award, Bid, Contest, Effort, Solution }
+import ./search { Award, Bid, Contest, Effort, Solution, Worth }
 import ./shares { Exporter }
 import ./ship { Ship }
 import ./units { Tonnes }
@@ -27,6 +27,13 @@ pub fn plan(request: Request, effort: Effort = search.default_effort) -> Plan {
 
   claim if succeeds and request.max_departures is some(limit) {
     result.ships.count(entry => entry.outcome is :sails(_)) <= limit
+  }
+
+  // A tide isn't wasted: if a ship is ready and a departure is allowed, at least one ship sails.
+  claim if succeeds and request.max_departures != 0 {
+    result.sailing_order.is_empty() == every vessel in request.ships {
+      not prospects.is_ready(request.conditions, request.weights, vessel)
+    }
   }
 
   claim if succeeds { is_sailing_order(result.sailing_order, result.ships) }
@@ -200,6 +207,13 @@ fn award_departures(
   proved require drafts.conditions == request.conditions
   claim can_grant(request, ready, result.awards)
   claim if request.max_departures is some(limit) { result.awards.size <= limit }
+  claim every at in ready {
+    if request.max_departures != 0
+        and request.ships.get(at) is some(vessel)
+        and prospects.is_ready(request.conditions, request.weights, vessel) {
+      not result.awards.is_empty()
+    }
+  }
 
   bids = ready.map(at => bid_for(request, drafts, request.ships[at]))
   fleets = List.filled_by(request.exporters.size, at => Size(bids.count(bid => bid.exporter == at)))
@@ -213,7 +227,7 @@ fn award_departures(
   // The shares are of all the departures that the tide has room for.
   room = search.most_departures(unshared, effort)
   dues = shares.divide(request.exporters, fleets, room.awards.size)
-  bonuses = List.filled_by(fleets.size, at => {
+  bonuses: List<List<Worth>> = List.filled_by(fleets.size, at => {
     List.filled_by(fleets[at], sailed => {
       request.exporters[at].shortfall(dues[at], sailed).units * request.weights.priority / 1000
     })

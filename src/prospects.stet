@@ -1,6 +1,7 @@
 // What each ship could do with the channel to itself, which decides whether it's ready.
 import ./requests { Weights }
 import ./sailings { Sailing }
+import ./search { Worth }
 import ./ship { Ship }
 import ./units { Tonnes }
 import ./windows { Conditions, DraftTable, Window }
@@ -94,7 +95,7 @@ fn reason_to_stay(drafts: DraftTable, weights: Weights, vessel: Ship) -> Outcome
 
 // Returns the tonnes that are gained by sailing now with this cargo, or none if waiting is better.
 // Priority has no part in it, so an exporter's claim never pushes its own ship out too light.
-pub fn worth(weights: Weights, vessel: Ship, cargo: Tonnes) -> Int? {
+pub fn worth(weights: Weights, vessel: Ship, cargo: Tonnes) -> Worth? {
   claim (result is not none) == weights.is_worth_sailing(vessel, cargo)
 
   gain = weights.cost_of_waiting(vessel) - (vessel.full_cargo - cargo)

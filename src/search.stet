@@ -8,14 +8,16 @@
 // The groups double with each ship. So it drops those that can't beat the best order so far, and if
 // there are still too many, it keeps the most promising, and says that it may have missed the best.
 
-// A ship's worth at each minute, which is never negative, or none where it can't leave.
-pub data Bid { exporter: Size, worths: List<Int?> }
+pub type Worth = Int where it >= 0
+
+// A ship's worth at each minute, or none where it can't leave.
+pub data Bid { exporter: Size, worths: List<Worth?> }
 
 pub data Contest {
   bids: List<Bid>,
   // For each exporter, what its first departure adds, then its second, and so on, with one for each
-  // of its bids. They never rise, and are never negative.
-  bonuses: List<List<Int>>,
+  // of its bids. They never rise.
+  bonuses: List<List<Worth>>,
   gap: Int,
   max_departures: Size,
 } where gap >= 1
@@ -37,6 +39,15 @@ pub spec fn Contest.allows(self, awards: [Award]) -> Bool {
   }
 }
 
+// Whether any ship could be given a departure.
+pub spec fn Contest.has_chance(self) -> Bool {
+  @max_departures > 0 and any bid in @bids { bid.has_window() }
+}
+
+pub spec fn Bid.has_window(self) -> Bool {
+  any worth in @worths { worth is not none }
+}
+
 pub data Solution {
   awards: List<Award>,  // in sailing order
   is_best: Bool,        // false if the effort ran out before every better order was ruled out
@@ -55,7 +66,7 @@ const quick_width = 16
 type Score = (Int, Int)
 
 // A way to sail a group, which ends with this award.
-data Finish { award: Award, worth: Int }
+data Finish { award: Award, worth: Worth }
 
 // The positions of some bids, in increasing order.
 type Group = List<Size>
@@ -90,10 +101,12 @@ spec fn Contest.can_retrace(self, layers: [Layer]) -> Bool {
 }
 
 // The best order so far.
-data Leader { score: Score = (0, 0), awards: List<Award> = [] }
+type Leader { score: Score = (0, 0), awards: List<Award> = [] }
+  claim if @awards.is_empty() { @score == (0, 0) }
 
 pub fn solve(contest: Contest, effort: Effort) -> Solution {
   claim contest.allows(result.awards)
+  claim if contest.has_chance() { not result.awards.is_empty() }
 
   outlooks = contest.bids.map(bid => Outlook(bid))
   width = width_for(effort, contest.bids.size)
@@ -117,15 +130,19 @@ pub fn most_departures(contest: Contest, effort: Effort) -> Solution {
 // the leader is now sure to be the best.
 fn Contest.improve(self, edit leader: Leader, outlooks: [Outlook], width: Int) -> Bool {
   claim if @allows(old leader.awards) { @allows(leader.awards) }
+  claim if @has_chance() { not leader.awards.is_empty() }
 
   var layers: List<Layer> = [@first_layer()]
   var best_dropped: Score = (0, 0)
   while layers.size <= @max_departures and not layers[layers.size - 1].is_empty() {
     invariant layers.size >= 1 and @can_retrace(layers)
+    invariant is_first_layer(layers[0], @gap)
+    invariant if @has_chance() and layers.size > 1 { not leader.awards.is_empty() }
     invariant if @allows(old leader.awards) { @allows(leader.awards) }
 
     var hopefuls = List<Hopeful>()
-    for (group, finishes) in take @next_layer(layers[layers.size - 1]).into_list() {
+    for done, (group, finishes) in take @next_layer(layers[layers.size - 1]).into_list() {
+      invariant if @has_chance() and (layers.size > 1 or done > 0) { not leader.awards.is_empty() }
       invariant if @allows(old leader.awards) { @allows(leader.awards) }
       invariant every hopeful in hopefuls {
         hopeful.group.size == layers.size
@@ -203,8 +220,16 @@ fn Contest.ceiling(self, outlooks: [Outlook], group: Group, finishes: [Finish]) 
   (worth + bonuses.last_items(added).sum(), group.size + added)
 }
 
+spec fn is_first_layer(layer: Layer, gap: Int) -> Bool {
+  layer.size == 1 and every group, finishes in layer {
+    group.is_empty() and finishes.size == 1 and finishes[0].award.minute == -gap
+  }
+}
+
 // The empty group finishes a gap before minute 0, which leaves the channel free from the start.
 fn Contest.first_layer(self) -> Layer {
+  claim is_first_layer(result, @gap)
+
   Map.of_pairs([(Group(), [Finish { award: Award { bid: 0, minute: -@gap }, worth: 0 }])])
 }
 
@@ -218,13 +243,20 @@ spec fn Contest.is_next_layer(self, before: Layer, layer: Layer) -> Bool {
 // Adds each ship to each group that it can follow.
 fn Contest.next_layer(self, layer: Layer) -> Layer {
   claim @is_next_layer(layer, result)
+  claim if is_first_layer(layer, @gap) and @has_chance() { not result.is_empty() }
 
   var next = Layer()
   for group, finishes in layer {
     invariant @is_next_layer(layer, next)
+    invariant if is_first_layer(layer, @gap) and @has_chance() and next.is_empty() {
+      every each, _ in layer { _rest.has(each) }
+    }
 
     for bid in 0..@bids.size {
       invariant @is_next_layer(layer, next)
+      invariant if is_first_layer(layer, @gap) and next.is_empty() {
+        every tried in 0..bid { not @bids[tried].has_window() }
+      }
 
       if group.has(bid) { continue }
       exporter = @bids[bid].exporter
@@ -245,10 +277,12 @@ fn Contest.next_layer(self, layer: Layer) -> Layer {
 }
 
 // Returns the finishes in which this bid leaves after a group that has the `earlier` ones.
-fn Contest.follow(self, earlier: [Finish], bid: Size, bonus: Int) -> List<Finish> {
+fn Contest.follow(self, earlier: [Finish], bid: Size, bonus: Worth) -> List<Finish> {
   claim every finish in result {
     finish.award.bid == bid and @can_leave(finish.award) and @can_follow(earlier, finish)
   }
+
+  claim if earlier[0].award.minute == -@gap and @bids[bid].has_window() { not result.is_empty() }
 
   worths = @bids[bid].worths
   var found = List<Finish>(), ahead = 0

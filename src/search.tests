@@ -10,7 +10,7 @@ fn bid(exporter: Size, first: Int, last: Int, worth: Int) -> Bid {
 }
 
 fn contest(take bids: List<Bid>) -> Contest {
-  bonuses = List.filled(2, List.filled(bids.size, 0))
+  bonuses = List.filled(2, List.filled(bids.size, Worth(0)))
   Contest { bids, bonuses, gap: 30, max_departures: 99 }
 }
 
@@ -48,7 +48,7 @@ fn drawn_contest(drawn: [Drawn], bonuses: [[Small; 5]; 2], gap: Small, limit: Sm
       exporter: if each.is_second_exporter { 1 } else { 0 },
       worths: each.worths.map(worth => worth.map(small => Int(small))),
     }),
-    bonuses: bonuses.map(row => row.map(bonus => Int(bonus)).sorted().reversed()),
+    bonuses: bonuses.map(row => row.map(bonus => Worth(bonus)).sorted().reversed()),
     gap: gap % 3 + 1,
     max_departures: limit,
   }
@@ -119,7 +119,10 @@ fn crowded_contest(seed: Int) -> Contest {
   })
 
   Contest {
-    bonuses: List.filled_by(2, _ => List.filled_by(13, _ => rng.below(9)).sorted().reversed()),
+    bonuses: List.filled_by(
+      2,
+      _ => List.filled_by(13, _ => Worth(rng.below(9))).sorted().reversed(),
+    ),
     bids,
     gap: 2 + rng.below(3),
     max_departures: 4 + rng.below(10),

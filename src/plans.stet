@@ -42,6 +42,13 @@ pub fn plan(request: Request, effort: Effort = search.default_effort) -> Plan {
     only_passed_over_earn(request.exporters, result.exporters, result.ships)
   }
 
+  claim if succeeds { settles_priority(request, result.ships, result.exporters) }
+  claim if succeeds { harms_no_exporter(request, result.ships, result.exporters) }
+
+  // A request is refused only for its names, or if a debt could outgrow its range.
+  claim if succeeds { request.has_good_names() }
+  claim if fails { not request.has_good_names() or could_owe_too_much(request) }
+
   request.check_names()
   drafts = DraftTable(request.conditions)
   var ships = request.ships.map(vessel => prospects.assess(drafts, request.weights, vessel))
@@ -49,7 +56,7 @@ pub fn plan(request: Request, effort: Effort = search.default_effort) -> Plan {
 
   solution = award_departures(request, drafts, ready, effort)
   (sailing_order, cargo_forgone) = send_off(request, drafts, ready, solution.awards, edit ships)
-  exporters = settle(request.exporters, ships)
+  exporters = settle(request, ships)
   Plan { sailing_order, cargo_forgone, is_best: solution.is_best, ships, exporters }
 }
 
@@ -78,6 +85,43 @@ pub spec fn only_passed_over_earn(
       } else {
         true
       }
+  }
+}
+
+// How many of this exporter's ships are ready, going by the request alone.
+spec fn ready_count(request: Request, exporter: Exporter) -> Int {
+  request.ships.count(vessel => {
+    vessel.exporter == exporter.name
+      and prospects.is_ready(request.conditions, request.weights, vessel)
+  })
+}
+
+spec fn sailed_count(ships: [ShipPlan], exporter: Exporter) -> Int {
+  ships.count(entry => entry.exporter == exporter.name and entry.outcome is :sails(_))
+}
+
+// Whether the departures that were made are divided among the ships that were ready, and each
+// exporter is owed the difference.
+pub spec fn settles_priority(request: Request, ships: [ShipPlan], settled: [Exporter]) -> Bool {
+  ready = request.exporters.map(exporter => ready_count(request, exporter))
+  sailed = request.exporters.map(exporter => sailed_count(ships, exporter))
+  shares.is_settled(request.exporters, ready, sailed, settled)
+}
+
+// Whether each exporter keeps its share, earns at most a departure for each ship that was ready and
+// stayed, and spends at most one for each that sailed.
+pub spec fn harms_no_exporter(request: Request, ships: [ShipPlan], settled: [Exporter]) -> Bool {
+  settled.size == request.exporters.size and every at, before in request.exporters {
+    (after, sailed) = (settled[at], sailed_count(ships, before))
+    earned = after.owed.units - before.owed.units
+    after.share == before.share
+      and -sailed * 1000 <= earned <= (ready_count(request, before) - sailed) * 1000
+  }
+}
+
+pub spec fn could_owe_too_much(request: Request) -> Bool {
+  any exporter in request.exporters {
+    exporter.owed.units + ready_count(request, exporter) * 1000 > 1_000_000 * 1000
   }
 }
 
@@ -252,9 +296,14 @@ fn bid_for(request: Request, drafts: DraftTable, vessel: Ship) -> Bid {
   }
 }
 
-fn settle(exporters: [Exporter], ships: [ShipPlan]) -> List<Exporter> {
-  claim if succeeds { only_passed_over_earn(exporters, result, ships) }
+fn settle(request: Request, ships: [ShipPlan]) -> List<Exporter> {
+  proved require accounts_for_ships(request, ships)
+  claim if succeeds { only_passed_over_earn(request.exporters, result, ships) }
+  claim if succeeds { settles_priority(request, ships, result) }
+  claim if succeeds { harms_no_exporter(request, ships, result) }
+  claim if fails { could_owe_too_much(request) }
 
+  exporters = request.exporters
   sailed = exporters.map(exporter => {
     Size(ships.count(entry => entry.exporter == exporter.name and entry.outcome is :sails(_)))
   })
@@ -264,5 +313,25 @@ fn settle(exporters: [Exporter], ships: [ShipPlan]) -> List<Exporter> {
   })
 
   ready = List.filled_by(exporters.size, at => Size(sailed[at] + passed_over[at]))
+  prove every at, exporter in exporters { ready[at] == ready_count(request, exporter) } by {
+    ready_ships_sail_or_are_passed_over(request, ships, exporter)
+  }
+
   shares.settle(exporters, ready, sailed)
+}
+
+proof fn ready_ships_sail_or_are_passed_over(
+  request: Request,
+  ships: [ShipPlan],
+  exporter: Exporter,
+) {
+  require accounts_for_ships(request, ships)
+  claim ready_count(request, exporter)
+    == sailed_count(ships, exporter)
+      + ships.count(entry => entry.exporter == exporter.name and entry.outcome is :passed_over(_))
+
+  prove every at, vessel in request.ships {
+    prospects.is_ready(request.conditions, request.weights, vessel)
+      == (ships[at].outcome is :sails(_) | :passed_over(_))
+  }
 }

@@ -1,4 +1,6 @@
 // The library's main call, which plans one high tide.
+part promises, proofs/plans
+
 import json { Json }
 import ./prospects { Outcome, ShipPlan }
 import ./requests { Request }
@@ -21,6 +23,10 @@ pub data Plan is Json {
 // for up to 17 ready ships. With more ships or less effort, `is_best` says whether it was enough.
 pub fn plan(request: Request, effort: Effort = search.default_effort) -> Plan {
   claim if succeeds { accounts_for_ships(request, result.ships) }
+  claim if succeeds { is_sailing_order(result.sailing_order, result.ships) }
+  claim if succeeds { result.cargo_forgone == total_forgone(result.ships) }
+
+  // Ships keep the gap, and no more leave than the limit.
   claim if succeeds {
     keeps_gap(result.ships, request.conditions.channel.gap_minutes)
   }
@@ -36,8 +42,7 @@ pub fn plan(request: Request, effort: Effort = search.default_effort) -> Plan {
     }
   }
 
-  claim if succeeds { is_sailing_order(result.sailing_order, result.ships) }
-  claim if succeeds { result.cargo_forgone == total_forgone(result.ships) }
+  // Priority is earned only for a ready ship that's passed over, and by the amount that's due.
   claim if succeeds {
     only_passed_over_earn(request.exporters, result.exporters, result.ships)
   }
@@ -58,123 +63,6 @@ pub fn plan(request: Request, effort: Effort = search.default_effort) -> Plan {
   (sailing_order, cargo_forgone) = send_off(request, drafts, ready, solution.awards, edit ships)
   exporters = settle(request, ships)
   Plan { sailing_order, cargo_forgone, is_best: solution.is_best, ships, exporters }
-}
-
-// Whether each ship has one entry, with its windows, and could make any sailing that the entry
-// gives it.
-pub spec fn accounts_for_ships(request: Request, ships: [ShipPlan]) -> Bool {
-  ships.size == request.ships.size and every at, vessel in request.ships {
-    ships[at].describes(request.conditions, vessel)
-      and ships[at].outcome.is_sound(request.conditions, vessel)
-      and ships[at].outcome.is_justified(request.conditions, request.weights, vessel)
-  }
-}
-
-// Whether every exporter that's owed more than before had a ship passed over.
-pub spec fn only_passed_over_earn(
-  before: [Exporter],
-  after: [Exporter],
-  ships: [ShipPlan],
-) -> Bool {
-  after.size == before.size and every at, exporter in before {
-    after[at].name == exporter.name
-      and if after[at].owed > exporter.owed {
-        any entry in ships {
-          entry.exporter == exporter.name and entry.outcome is :passed_over(_)
-        }
-      } else {
-        true
-      }
-  }
-}
-
-// How many of this exporter's ships are ready, going by the request alone.
-spec fn ready_count(request: Request, exporter: Exporter) -> Int {
-  request.ships.count(vessel => {
-    vessel.exporter == exporter.name
-      and prospects.is_ready(request.conditions, request.weights, vessel)
-  })
-}
-
-spec fn sailed_count(ships: [ShipPlan], exporter: Exporter) -> Int {
-  ships.count(entry => entry.exporter == exporter.name and entry.outcome is :sails(_))
-}
-
-// Whether the departures that were made are divided among the ships that were ready, and each
-// exporter is owed the difference.
-pub spec fn settles_priority(request: Request, ships: [ShipPlan], settled: [Exporter]) -> Bool {
-  ready = request.exporters.map(exporter => ready_count(request, exporter))
-  sailed = request.exporters.map(exporter => sailed_count(ships, exporter))
-  shares.is_settled(request.exporters, ready, sailed, settled)
-}
-
-// Whether each exporter keeps its share, earns at most a departure for each ship that was ready and
-// stayed, and spends at most one for each that sailed.
-pub spec fn harms_no_exporter(request: Request, ships: [ShipPlan], settled: [Exporter]) -> Bool {
-  settled.size == request.exporters.size and every at, before in request.exporters {
-    (after, sailed) = (settled[at], sailed_count(ships, before))
-    earned = after.owed.units - before.owed.units
-    after.share == before.share
-      and -sailed * 1000 <= earned <= (ready_count(request, before) - sailed) * 1000
-  }
-}
-
-pub spec fn could_owe_too_much(request: Request) -> Bool {
-  any exporter in request.exporters {
-    exporter.owed.units + ready_count(request, exporter) * 1000 > 1_000_000 * 1000
-  }
-}
-
-// Whether every two ships that sail leave at least the gap apart.
-pub spec fn keeps_gap(ships: [ShipPlan], gap: Int) -> Bool {
-  every i in 0..ships.size {
-    every j in 0..i {
-      if ships[i].outcome is :sails(a) and ships[j].outcome is :sails(b) {
-        (a.departs.minute - b.departs.minute).abs() >= gap
-      }
-    }
-  }
-}
-
-// Whether the names are those of the ships that sail, once each, from the first to leave to the
-// last.
-pub spec fn is_sailing_order(names: [Text], ships: [ShipPlan]) -> Bool {
-  names.size == ships.count(entry => entry.outcome is :sails(_))
-    and (every entry in ships { names.has(entry.name) == (entry.outcome is :sails(_)) })
-    and every at, name in names {
-      departure_of(name, ships) is some(minute) and every ahead in 0..at {
-        departure_of(names[ahead], ships) is some(earlier) and earlier < minute
-      }
-    }
-}
-
-spec fn departure_of(name: Str, ships: [ShipPlan]) -> Int? {
-  at = try ships.find_where(entry => entry.name == name)
-  if ships[at].outcome is :sails(sailing) { sailing.departs.minute } else { none }
-}
-
-pub spec fn total_forgone(ships: [ShipPlan]) -> Int {
-  ships.sum(entry => if entry.outcome is :sails(sailing) { sailing.forgone } else { 0 })
-}
-
-// Whether each award is of a minute at which its ship is willing to leave, and they keep the gap.
-spec fn can_grant(request: Request, ready: [Int], awards: [Award]) -> Bool {
-  every at, award in awards {
-    ready.get(award.bid) is some(ship)
-      and request.ships.get(ship) is some(vessel)
-      and is_willing(request, vessel, request.conditions.opens.minute + award.minute)
-      and every ahead in 0..at {
-        awards[ahead].bid != award.bid
-          and awards[ahead].minute + request.conditions.channel.gap_minutes <= award.minute
-      }
-  }
-}
-
-spec fn is_willing(request: Request, vessel: Ship, minute: Int) -> Bool {
-  any cargo: Tonnes {
-    request.conditions.can_sail(vessel, cargo, minute)
-      and request.weights.is_worth_sailing(vessel, cargo)
-  }
 }
 
 // Writes each award in its ship's entry. Returns the sailing order and the cargo forgone.
@@ -318,20 +206,4 @@ fn settle(request: Request, ships: [ShipPlan]) -> List<Exporter> {
   }
 
   shares.settle(exporters, ready, sailed)
-}
-
-proof fn ready_ships_sail_or_are_passed_over(
-  request: Request,
-  ships: [ShipPlan],
-  exporter: Exporter,
-) {
-  require accounts_for_ships(request, ships)
-  claim ready_count(request, exporter)
-    == sailed_count(ships, exporter)
-      + ships.count(entry => entry.exporter == exporter.name and entry.outcome is :passed_over(_))
-
-  prove every at, vessel in request.ships {
-    prospects.is_ready(request.conditions, request.weights, vessel)
-      == (ships[at].outcome is :sails(_) | :passed_over(_))
-  }
 }

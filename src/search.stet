@@ -7,7 +7,9 @@
 //
 // The groups double with each ship. So it drops those that can't beat the best order so far, and if
 // there are still too many, it keeps the most promising, and says that it may have missed the best.
+part proofs/search
 
+// What a departure gains.
 pub type Worth = Int where it >= 0
 
 // A ship's worth at each minute, or none where it can't leave.
@@ -73,32 +75,6 @@ type Group = List<Size>
 
 // For each group of one size, its finishes. Each is later than the one before it, and worth more.
 type Layer = Map<Group, List<Finish>>
-
-// Whether a ship of the group can make this finish, a gap after one that the rest of the group has
-// in the layer before.
-spec fn Contest.can_finish(self, before: Layer, group: Group, finish: Finish) -> Bool {
-  @can_leave(finish.award)
-    and group.has(finish.award.bid)
-    and before.get(group.filter(member => member != finish.award.bid)) is some(earlier)
-    and @can_follow(earlier, finish)
-}
-
-spec fn Contest.can_follow(self, earlier: [Finish], finish: Finish) -> Bool {
-  any ahead in earlier { ahead.award.minute + @gap <= finish.award.minute }
-}
-
-spec fn Contest.can_finish_all(self, before: Layer, group: Group, finishes: [Finish]) -> Bool {
-  every finish in finishes { @can_finish(before, group, finish) }
-}
-
-// Whether each layer has the groups of its own size, and all their finishes lead back to the first.
-spec fn Contest.can_retrace(self, layers: [Layer]) -> Bool {
-  every size, layer in layers {
-    every group, finishes in layer {
-      group.size == size and (size == 0 or @can_finish_all(layers[size - 1], group, finishes))
-    }
-  }
-}
 
 // The best order so far.
 type Leader { score: Score = (0, 0), awards: List<Award> = [] }
@@ -220,24 +196,11 @@ fn Contest.ceiling(self, outlooks: [Outlook], group: Group, finishes: [Finish]) 
   (worth + bonuses.last_items(added).sum(), group.size + added)
 }
 
-spec fn is_first_layer(layer: Layer, gap: Int) -> Bool {
-  layer.size == 1 and every group, finishes in layer {
-    group.is_empty() and finishes.size == 1 and finishes[0].award.minute == -gap
-  }
-}
-
 // The empty group finishes a gap before minute 0, which leaves the channel free from the start.
 fn Contest.first_layer(self) -> Layer {
   claim is_first_layer(result, @gap)
 
   Map.of_pairs([(Group(), [Finish { award: Award { bid: 0, minute: -@gap }, worth: 0 }])])
-}
-
-spec fn Contest.is_next_layer(self, before: Layer, layer: Layer) -> Bool {
-  every group, finishes in layer {
-    @can_finish_all(before, group, finishes)
-      and any smaller, _ in before { group.size == smaller.size + 1 }
-  }
 }
 
 // Adds each ship to each group that it can follow.
@@ -331,7 +294,7 @@ fn Contest.retrace(self, layers: [Layer], take group: Group, last: Finish) -> Li
   proved require 1 <= layers.size <= @max_departures, group.size == layers.size
   proved require @can_retrace(layers), @can_finish(layers[layers.size - 1], group, last)
   claim @allows(result) and result.size == layers.size
-  claim never panics
+  claim never panics  // So the gap rests on the layers, and not on the panic below.
 
   var awards: List<Award> = [last.award]
   spec var finish = last

@@ -1,0 +1,100 @@
+// The terms of the claims on `plan`. None of this runs, and the code must not share it, or one slip
+// would change both.
+part of plans
+
+// Whether each ship has one entry, which has its windows and an outcome that's true of it.
+pub spec fn accounts_for_ships(request: Request, ships: [ShipPlan]) -> Bool {
+  ships.size == request.ships.size and every at, vessel in request.ships {
+    ships[at].describes(request.conditions, vessel)
+      and ships[at].outcome.is_sound(request.conditions, vessel)
+      and ships[at].outcome.is_justified(request.conditions, request.weights, vessel)
+  }
+}
+
+// Whether every exporter that's owed more than before had a ship passed over.
+pub spec fn only_passed_over_earn(
+  before: [Exporter],
+  after: [Exporter],
+  ships: [ShipPlan],
+) -> Bool {
+  after.size == before.size and every at, exporter in before {
+    after[at].name == exporter.name
+      and if after[at].owed > exporter.owed {
+        any entry in ships {
+          entry.exporter == exporter.name and entry.outcome is :passed_over(_)
+        }
+      } else {
+        true
+      }
+  }
+}
+
+// How many of this exporter's ships are ready, going by the request alone.
+spec fn ready_count(request: Request, exporter: Exporter) -> Int {
+  request.ships.count(vessel => {
+    vessel.exporter == exporter.name
+      and prospects.is_ready(request.conditions, request.weights, vessel)
+  })
+}
+
+spec fn sailed_count(ships: [ShipPlan], exporter: Exporter) -> Int {
+  ships.count(entry => entry.exporter == exporter.name and entry.outcome is :sails(_))
+}
+
+// Whether the departures that were made are divided among the ships that were ready, and each
+// exporter is owed the difference.
+pub spec fn settles_priority(request: Request, ships: [ShipPlan], settled: [Exporter]) -> Bool {
+  ready = request.exporters.map(exporter => ready_count(request, exporter))
+  sailed = request.exporters.map(exporter => sailed_count(ships, exporter))
+  shares.is_settled(request.exporters, ready, sailed, settled)
+}
+
+// Whether each exporter keeps its share, earns at most a departure for each ship that was ready and
+// stayed, and spends at most one for each that sailed.
+pub spec fn harms_no_exporter(request: Request, ships: [ShipPlan], settled: [Exporter]) -> Bool {
+  settled.size == request.exporters.size and every at, before in request.exporters {
+    (after, sailed) = (settled[at], sailed_count(ships, before))
+    earned = after.owed.units - before.owed.units
+    after.share == before.share
+      and -sailed * 1000 <= earned <= (ready_count(request, before) - sailed) * 1000
+  }
+}
+
+// Whether an exporter would be owed over a million departures if it earned one for each ready ship.
+pub spec fn could_owe_too_much(request: Request) -> Bool {
+  any exporter in request.exporters {
+    exporter.owed.units + ready_count(request, exporter) * 1000 > 1_000_000 * 1000
+  }
+}
+
+// Whether every two ships that sail leave at least the gap apart.
+pub spec fn keeps_gap(ships: [ShipPlan], gap: Int) -> Bool {
+  every i in 0..ships.size {
+    every j in 0..i {
+      if ships[i].outcome is :sails(a) and ships[j].outcome is :sails(b) {
+        (a.departs.minute - b.departs.minute).abs() >= gap
+      }
+    }
+  }
+}
+
+// Whether the names are those of the ships that sail, once each, from the first to leave to the
+// last.
+pub spec fn is_sailing_order(names: [Text], ships: [ShipPlan]) -> Bool {
+  names.size == ships.count(entry => entry.outcome is :sails(_))
+    and (every entry in ships { names.has(entry.name) == (entry.outcome is :sails(_)) })
+    and every at, name in names {
+      departure_of(name, ships) is some(minute) and every ahead in 0..at {
+        departure_of(names[ahead], ships) is some(earlier) and earlier < minute
+      }
+    }
+}
+
+spec fn departure_of(name: Str, ships: [ShipPlan]) -> Int? {
+  at = try ships.find_where(entry => entry.name == name)
+  if ships[at].outcome is :sails(sailing) { sailing.departs.minute } else { none }
+}
+
+pub spec fn total_forgone(ships: [ShipPlan]) -> Int {
+  ships.sum(entry => if entry.outcome is :sails(sailing) { sailing.forgone } else { 0 })
+}

@@ -1,0 +1,38 @@
+// What the steps of a plan need from each other.
+part of plans
+
+// Whether each award is of a minute at which its ship is willing to leave, and they keep the gap.
+spec fn can_grant(request: Request, ready: [Int], awards: [Award]) -> Bool {
+  every at, award in awards {
+    ready.get(award.bid) is some(ship)
+      and request.ships.get(ship) is some(vessel)
+      and is_willing(request, vessel, request.conditions.opens.minute + award.minute)
+      and every ahead in 0..at {
+        awards[ahead].bid != award.bid
+          and awards[ahead].minute + request.conditions.channel.gap_minutes <= award.minute
+      }
+  }
+}
+
+spec fn is_willing(request: Request, vessel: Ship, minute: Int) -> Bool {
+  any cargo: Tonnes {
+    request.conditions.can_sail(vessel, cargo, minute)
+      and request.weights.is_worth_sailing(vessel, cargo)
+  }
+}
+
+proof fn ready_ships_sail_or_are_passed_over(
+  request: Request,
+  ships: [ShipPlan],
+  exporter: Exporter,
+) {
+  require accounts_for_ships(request, ships)
+  claim ready_count(request, exporter)
+    == sailed_count(ships, exporter)
+      + ships.count(entry => entry.exporter == exporter.name and entry.outcome is :passed_over(_))
+
+  prove every at, vessel in request.ships {
+    prospects.is_ready(request.conditions, request.weights, vessel)
+      == (ships[at].outcome is :sails(_) | :passed_over(_))
+  }
+}

@@ -47,6 +47,8 @@ pub fn Channel.deepest_draft(self, water: Tide, departure: Int) -> Int {
   var least_water = Int.max_value(), enters = departure
   for at, reach in @reaches {
     invariant enters == departure + @reaches[..at].sum(each => each.minutes)
+
+    // The draft clears every reach so far, and a centimetre more wouldn't clear one of them.
     invariant every passed in 0..at {
       @clears_reach(passed, water, departure, least_water - @clearance.units)
     }

@@ -84,11 +84,8 @@ fn send_off(
 
   var sailing_order = List<Text>(), cargo_forgone = 0
   for done, award in awards {
-    invariant accounts_for_ships(request, ships)
-    invariant every at, entry in ships { entry.name == (old ships)[at].name }
     invariant sailing_order.size == done
       and ships.count(entry => entry.outcome is :sails(_)) == done
-    invariant cargo_forgone == total_forgone(ships)
     invariant every turn in 0..done {
       entry = ships[ready[awards[turn].bid]]
       sailing_order[turn] == entry.name

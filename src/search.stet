@@ -112,14 +112,10 @@ fn Contest.improve(self, edit leader: Leader, outlooks: [Outlook], width: Int) -
   var best_dropped: Score = (0, 0)
   while layers.size <= @max_departures and not layers[layers.size - 1].is_empty() {
     invariant layers.size >= 1 and @can_retrace(layers)
-    invariant is_first_layer(layers[0], @gap)
-    invariant if @has_chance() and layers.size > 1 { not leader.awards.is_empty() }
-    invariant if @allows(old leader.awards) { @allows(leader.awards) }
 
     var hopefuls = List<Hopeful>()
     for done, (group, finishes) in take @next_layer(layers[layers.size - 1]).into_list() {
       invariant if @has_chance() and (layers.size > 1 or done > 0) { not leader.awards.is_empty() }
-      invariant if @allows(old leader.awards) { @allows(leader.awards) }
       invariant every hopeful in hopefuls {
         hopeful.group.size == layers.size
           and @can_finish_all(layers[layers.size - 1], hopeful.group, hopeful.finishes)

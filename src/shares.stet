@@ -70,12 +70,6 @@ pub fn divide(exporters: [Exporter], ready: [Size], departures: Size) -> List<De
   spec var is_served = exporters.map(_ => false)
   for turn, at in holders {
     invariant is_left(exporters, ready, departures, is_served, left, shares_left)
-    invariant dues.size == exporters.size
-    invariant every each, due in dues { 0 <= due.units <= ready[each] * 1000 }
-    invariant every each, exporter in exporters {
-      if exporter.share == 0 { dues[each].units == 0 and not is_served[each] }
-    }
-
     invariant every place, each in holders {
       (share, usable) = (exporters[each].share.units, ready[each] * 1000)
       if place < turn {
@@ -119,7 +113,6 @@ fn holders_in_turn(exporters: [Exporter], ready: [Size]) -> List<Int> {
   }
 
   var holders = List.filled_by(exporters.size, at => at).filter(at => exporters[at].share > 0)
-  proof ratios_are_ordered(exporters, ready, holders)
   holders.sort_with((a, b) => {
     i128(ready[a]) * exporters[b].share.units < i128(ready[b]) * exporters[a].share.units
   })

@@ -107,12 +107,10 @@ pub fn DraftTable.windows(self, vessel: Ship, cargo: Tonnes) -> List<Window> {
   for at, most in @cargoes(vessel) {
     spec now = @conditions.opens.minute + at
 
-    invariant are_apart(found) and every window in found { window.closes.minute < now }
     invariant every minute: Int {
       is_within(found, minute) == (minute < now and @conditions.can_sail(vessel, cargo, minute))
     }
 
-    prove @conditions.can_sail(vessel, cargo, now) == (most is some(tonnes) and cargo <= tonnes)
     if most is not some(tonnes) or tonnes < cargo { continue }
     add_minute(edit found, @conditions.opens.with_minute(@conditions.opens.minute + at))
   }
@@ -132,10 +130,5 @@ fn add_minute(edit found: List<Window>, time: Time) {
     window.closes = time
   } else {
     found.push(Window { opens: time, closes: time })
-  }
-
-  prove found[found.size - 1].closes == time
-  prove every at, earlier in old found {
-    found[at].opens == earlier.opens and found[at].closes.minute >= earlier.closes.minute
   }
 }

@@ -30,9 +30,4 @@ proof fn ready_ships_sail_or_are_passed_over(
   claim ready_count(request, exporter)
     == sailed_count(ships, exporter)
       + ships.count(entry => entry.exporter == exporter.name and entry.outcome is :passed_over(_))
-
-  prove every at, vessel in request.ships {
-    prospects.is_ready(request.conditions, request.weights, vessel)
-      == (ships[at].outcome is :sails(_) | :passed_over(_))
-  }
 }

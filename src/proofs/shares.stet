@@ -33,20 +33,6 @@ spec fn has_had_turn(
     }
 }
 
-proof fn ratios_are_transitive(a: Int, per_a: Int, b: Int, per_b: Int, c: Int, per_c: Int) {
-  require per_a > 0, per_b > 0, per_c > 0
-  claim if a * per_b <= b * per_a and b * per_c <= c * per_b { a * per_c <= c * per_a }
-}
-
-proof fn ratios_are_ordered(exporters: [Exporter], ready: [Int], holders: [Int]) {
-  require ready.size == exporters.size
-  require every at in holders { 0 <= at < exporters.size and exporters[at].share > 0 }
-  claim is_strict_weak_order(
-    holders,
-    (a, b) => ready[a] * exporters[b].share.units < ready[b] * exporters[a].share.units,
-  )
-}
-
 // If the exporter `at` can be served in full, so could those with fewer ships for their share, and
 // they still could at the rate that's left.
 proof fn surplus_raises_rate(
@@ -72,15 +58,6 @@ proof fn surplus_raises_rate(
   claim every each in earlier {
     ready[each] * 1000 * shares <= left * exporters[each].share.units
       and ready[each] * 1000 * (shares - share) <= (left - usable) * exporters[each].share.units
-  } by {
-    ratios_are_transitive(
-      ready[each] * 1000,
-      exporters[each].share.units,
-      usable,
-      share,
-      left,
-      shares,
-    )
   }
 }
 

@@ -1,6 +1,8 @@
 import ./requests { Request }
-import ./samples { loaded_ship, loading_ship, open_from, usual_weights }
+import ./samples { loaded_ship, loading_ship, open_from, reading, usual_weights }
 import ./shares { Exporter }
+import ./tide { Tide }
+import ./windows { Conditions }
 
 test "a tide on which nothing sails says why, and dates the times after midnight" {
   var conditions = open_from(0, 600)
@@ -24,6 +26,44 @@ test "a tide on which nothing sails says why, and dates the times after midnight
     ship  full   lightest  at its lightest
     a     none  100,000 t  none
     b     none   90,000 t  1970-01-01 01:30 to 1970-01-01 03:30
+
+    Priority for later tides
+    exporter  departures owed
+    x                   0.000
+
+    """
+}
+
+test "times given on other clocks are printed on that of opens, with each of a ship's windows" {
+  tide: Tide = [
+    reading(0, 0.00),
+    reading(200, 2.00),
+    reading(300, 1.00),
+    reading(400, 2.00),
+    reading(700, -1.00),
+  ]
+
+  var conditions = Conditions { ..open_from(0, 600), tide }
+  conditions.opens.offset = 480
+  conditions.closes.offset = -60
+  var vessel = loaded_ship("a", "x", 16.50)
+  vessel.loading.time.offset = 330
+  plan = plans.plan(Request {
+    conditions,
+    weights: usual_weights,
+    exporters: [Exporter { name: "x", share: 1 }],
+    ships: [vessel],
+  })
+
+  expect text(plan, conditions.opens) == """
+    Departures from 1970-01-01T08:00+08:00
+    departs  ship  exporter  loaded by      cargo  forgone    draft  clearance
+    10:30    a     x         08:00      100,000 t      0 t  16.50 m     1.00 m
+    Cargo forgone: 0 t
+
+    Windows
+    ship  full                             lightest  at its lightest
+    a     10:30 to 11:10, 13:50 to 14:30  100,000 t  10:30 to 11:10, 13:50 to 14:30
 
     Priority for later tides
     exporter  departures owed

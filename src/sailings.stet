@@ -23,7 +23,8 @@ pub spec fn Sailing.is_sound(self, conditions: Conditions, vessel: Ship) -> Bool
     and @cargo + @forgone == vessel.full_cargo
 }
 
-// Whether the ship carries all that it could at that minute, and the other figures are exact.
+// Whether the ship carries all that it could at that minute, and the other figures are exact. The
+// times are on the clock of `opens`, since the report prints them with no offset.
 pub spec fn Sailing.is_exact(self, conditions: Conditions, vessel: Ship) -> Bool {
   (channel, loading) = (conditions.channel, vessel.loading)
   spare = @least_clearance.units - channel.clearance.units
@@ -33,6 +34,7 @@ pub spec fn Sailing.is_exact(self, conditions: Conditions, vessel: Ship) -> Bool
     and @clears.minute == @departs.minute + channel.reaches.sum(reach => reach.minutes)
     and loading.is_aboard(@cargo, @loaded_by.minute)
     and not loading.is_aboard(@cargo, @loaded_by.minute - 1)
+    and every time in [@departs, @clears, @loaded_by] { time.offset == conditions.opens.offset }
 }
 
 // Returns the ship's sailing at this minute with as much as it can carry, or none if it can't

@@ -24,15 +24,22 @@ pub spec fn Conditions.can_sail(self, vessel: Ship, cargo: Int, minute: Int) -> 
 pub data Window { opens: Time, closes: Time }
 
 // Whether the windows hold every minute at which the ship could leave with this cargo, and no
-// other. They're in order, with a break between each and the next.
+// other. They're in order, with a break between each and the next, and on the clock of `opens`.
 pub spec fn Conditions.has_windows(self, vessel: Ship, cargo: Int, found: [Window]) -> Bool {
   opaque
   are_apart(found)
+    and are_on_clock(found, @opens)
     and every minute: Int { is_within(found, minute) == @can_sail(vessel, cargo, minute) }
 }
 
 spec fn is_within(found: [Window], minute: Int) -> Bool {
   any window in found { window.opens.minute <= minute <= window.closes.minute }
+}
+
+spec fn are_on_clock(found: [Window], time: Time) -> Bool {
+  every window in found {
+    window.opens.offset == time.offset and window.closes.offset == time.offset
+  }
 }
 
 spec fn are_apart(found: [Window]) -> Bool {
@@ -122,6 +129,7 @@ pub fn DraftTable.windows(self, vessel: Ship, cargo: Tonnes) -> List<Window> {
 fn add_minute(edit found: List<Window>, time: Time) {
   proved require are_apart(found), every window in found { window.closes.minute < time.minute }
   claim are_apart(found) and every window in found { window.closes.minute <= time.minute }
+  claim if are_on_clock(old found, time) { are_on_clock(found, time) }
   claim every minute: Int {
     is_within(found, minute) == (minute == time.minute or is_within(old found, minute))
   }

@@ -44,6 +44,8 @@ table Mistake      | right: Str                 | wrong: Str                 | m
   low_immersion    | "121.5"                    | "12.5"                     | `"ships[0]": tonnes_per_cm is so low that the empty ship would float above the water`
   misspelled       | "ships_waiting"            | "ship_waiting"             | `"ships[0]": line 49: ship_waiting isn't allowed here. Did you mean ships_waiting?`
   unknown_exporter | `"name": "Mulga"`          | `"name": "Mulgo"`          | "the ship Sea Curlew has an unknown exporter, Mulga"
+  exporter_twice   | `"name": "Mulga"`          | `"name": "Redrock"`        | "the exporter Redrock is listed twice"
+  ship_twice       | "Sea Curlew"               | "Iron Heron"               | "the ship Iron Heron is listed twice"
 }
 
 test "a mistake in the request is named, and nothing is planned" with scenarios {
@@ -51,6 +53,18 @@ test "a mistake in the request is named, and nothing is planned" with scenarios 
   with_tool(() => {
     expect run_command("", input: example_text().replace(mistake.right, mistake.wrong))
       == CommandResult { exit_code: 1, stderr: "slots: {mistake.message}\n" }
+  })
+}
+
+test "a debt that would outgrow its range is named, and nothing is planned" with scenarios {
+  var request = json.decode_strict<Request>(example)
+  request.weights.priority = 0
+  request.exporters[2].owed = 1_000_000
+  with_tool(() => {
+    expect run_command("", input: json.encode(request)) == CommandResult {
+      exit_code: 1,
+      stderr: "slots: the exporter Mulga would be owed over a million departures\n",
+    }
   })
 }
 

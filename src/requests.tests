@@ -1,4 +1,4 @@
-import ./samples { loaded_ship, open_from, usual_weights }
+import ./samples { loaded_ship, open_from, reading, usual_weights }
 
 fn named(exporters: [Str], ships: [(Str, Str)]) -> Request {
   Request {
@@ -14,4 +14,17 @@ test "names have to be distinct, and exporters known" {
   expect named(["x", "x"], []).check_names() fails :repeated_exporter("x")
   expect named(["x"], [("a", "x"), ("a", "x")]).check_names() fails :repeated_ship("a")
   expect named(["x"], [("a", "y")]).check_names() fails :unknown_exporter("a", "y")
+}
+
+// Reads a request whose channel opens as 1970 begins, and closes at this time.
+fn closing_at(closes: Str) -> Request {
+  var request = named([], [])
+  request.conditions.tide = [reading(0, 1.00), reading(2000, 1.00)]
+  json.decode_strict<Request>(json.encode(request).replace("1970-01-01T10:00Z", closes))
+}
+
+test "the channel may be open for one minute or for 25 hours, but no longer" {
+  expect closing_at("1970-01-01T00:00Z").conditions.closes.minute == 0
+  expect closing_at("1970-01-02T01:00Z").conditions.closes.minute == 25 * 60
+  expect closing_at("1970-01-02T01:01Z") fails
 }

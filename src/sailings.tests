@@ -24,6 +24,11 @@ test "a ship that can't sail full is fullest at the top of the tide" {
   expect sailing?.forgone == 3000
 }
 
+test "a ship that can sail full is fullest as its window opens" {
+  sailing = fullest(DraftTable(open_from(0, 600)), loaded_ship("a", "x", 17.00))
+  expect sailing?.departs == Time { minute: 200 }
+}
+
 test "a ship with no window has no sailing" {
   expect fullest(DraftTable(open_from(0, 600)), loaded_ship("a", "x", 18.00)) is none
 }

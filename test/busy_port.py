@@ -60,6 +60,14 @@ def make_request(ship_count, gap, seed):
     }
 
 
+def plan_for(request, *options):
+    command = [os.environ["PROGRAM"], "--json", *options]
+    output = subprocess.run(command, input=json.dumps(request).encode(), stdout=subprocess.PIPE, check=True)
+    plan = json.loads(output.stdout)
+    check(request, plan)
+    return plan
+
+
 def minute_of(text):
     return (datetime.fromisoformat(text) - START) // timedelta(minutes=1)
 
@@ -114,13 +122,10 @@ def check(request, plan):
             assert any(entry["exporter"] == before["name"] for entry in passed_over)
 
 
-# The largest ore ports have about 20 berths. The other cases are beyond any real port.
-for ship_count, gap, tides in [(20, 30, 10), (20, 15, 2), (50, 15, 1), (200, 15, 1)]:
-    for seed in range(tides):
-        request = make_request(ship_count, gap, seed)
-        command = [os.environ["PROGRAM"], "--json"]
-        output = subprocess.run(command, input=json.dumps(request).encode(), stdout=subprocess.PIPE, check=True)
-        plan = json.loads(output.stdout)
-        print(ship_count, "ships, gap", gap, "seed", seed, "sails", len(plan["sailing_order"]))
-        check(request, plan)
-        assert plan["is_best"] or gap < 30
+if __name__ == "__main__":
+    # The largest ore ports have about 20 berths. The other cases are beyond any real port.
+    for ship_count, gap, tides in [(20, 30, 10), (20, 15, 2), (50, 15, 1), (200, 15, 1)]:
+        for seed in range(tides):
+            plan = plan_for(make_request(ship_count, gap, seed))
+            print(ship_count, "ships, gap", gap, "seed", seed, "sails", len(plan["sailing_order"]))
+            assert plan["is_best"] or gap < 30

@@ -18,11 +18,14 @@ SPEC.md is a brief, so each of these was decided here. The owner may want anothe
 ## Rules that must always hold
 1. No ship has less than the required clearance under it, anywhere in the channel, at any moment of
    its passage.
-2. No two ships are closer than the required gap, anywhere in the channel.
+2. No two ships are closer than the required gap, anywhere in the channel, and no more sail than
+   `max_departures`.
 3. No ship sails with less than its contract minimum.
 4. No ship is planned with ore that it can't have loaded in time, or without ore that's already aboard.
 5. An exporter earns priority only when its ship was ready and was passed over.
 6. Every ship is accounted for once: it sails, or the plan says why it stays.
+7. A ship's windows hold every minute at which it could leave with that cargo, and no other.
+8. If a ship is ready and a departure is allowed, at least one ship sails.
 
 ## Other rules
 - A request is one tide, so `opens` and `closes` are at most 25 hours apart. If they span two high
@@ -37,7 +40,8 @@ SPEC.md is a brief, so each of these was decided here. The owner may want anothe
 - The plan doesn't say when a ship that stays should stop loading, since it knows only this tide.
 - Of two orders that are worth the same, the one with more ships wins. Any other tie goes the same
   way each time for the same request. An order's ships leave as early as its worth allows.
-- What an exporter is due is rounded down to a thousandth of a departure.
+- What an exporter is due is rounded down to a thousandth of a departure, and what its priority adds
+  to a departure's worth is rounded down to a tonne.
 - Priority doesn't expire. An exporter with a share of 0 never earns any, and its ships compete on
   their own worth and on what it's already owed.
 - A request is refused if it has an unknown field, a repeated name, an unknown exporter, or a ship

@@ -52,8 +52,13 @@ pub spec fn Outcome.is_justified(
   opaque
   loads_in_time = vessel.can_load(vessel.lightest_cargo(), conditions.closes.minute)
   (self is :sails(_) | :passed_over(_)) == is_ready(conditions, weights, vessel) and match self {
-    :sails(sailing) | :passed_over(sailing) => weights.is_worth_sailing(vessel, sailing.cargo)
-    :waits_for_cargo(sailing) => not weights.is_worth_sailing(vessel, sailing.cargo)
+    :sails(sailing) => weights.is_worth_sailing(vessel, sailing.cargo)
+    :passed_over(sailing) => {
+      sailing.is_fullest(conditions, vessel) and weights.is_worth_sailing(vessel, sailing.cargo)
+    }
+    :waits_for_cargo(sailing) => {
+      sailing.is_fullest(conditions, vessel) and not weights.is_worth_sailing(vessel, sailing.cargo)
+    }
     :not_loaded => not loads_in_time
     :too_deep => loads_in_time and every minute: Int {
       every cargo: Tonnes { not conditions.can_sail(vessel, cargo, minute) }

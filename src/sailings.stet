@@ -37,6 +37,15 @@ pub spec fn Sailing.is_exact(self, conditions: Conditions, vessel: Ship) -> Bool
     and every time in [@departs, @clears, @loaded_by] { time.offset == conditions.opens.offset }
 }
 
+// Whether the ship could carry no more than this at any minute of the tide.
+pub spec fn Sailing.is_fullest(self, conditions: Conditions, vessel: Ship) -> Bool {
+  every minute: Int {
+    every cargo: Tonnes {
+      if conditions.can_sail(vessel, cargo, minute) { cargo <= @cargo }
+    }
+  }
+}
+
 // Returns the ship's sailing at this minute with as much as it can carry, or none if it can't
 // leave.
 pub fn at_minute(drafts: DraftTable, vessel: Ship, minute: Int) -> Sailing? {

@@ -1,13 +1,8 @@
 // Uses the library to plan two tides, each with room for one ship. The exporter that's passed over
 // on the first tide is owed priority, and wins the second.
-import /src/channel { Channel, Reach }
-import /src/plans
-import /src/requests { Request, Weights }
-import /src/shares { Exporter }
-import /src/ship { Loading, Ship }
-import /src/tide { Reading }
-import /src/units { Time }
-import /src/windows { Conditions }
+import slots {
+  Channel, Conditions, Exporter, Loading, Reach, Reading, Request, Ship, Time, Weights,
+}
 
 fn conditions_around(high_water: Time) -> Conditions {
   before = high_water.with_minute(high_water.minute - 180)
@@ -57,7 +52,7 @@ fn main() {
 
   for number in 0..2 {
     request.conditions = conditions_around(morning.with_minute(morning.minute + number * 745))
-    plan = plans.plan(request)
+    plan = slots.plan(request)
     owed = plan.exporters.map(exporter => "{exporter.name} is owed {exporter.owed}")
     Console.print("{plan.sailing_order.join(", ")} sails. {owed.join(", ")}.")
 

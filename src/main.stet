@@ -3,17 +3,15 @@ import cli
 import io
 import json
 import system
-import ./plans
+import slots { Request }
 import ./report
-import ./requests { Request }
-import ./search
 
 // Proposes the departures for one high tide, from a request in JSON. With no FILE, it reads
 // standard input.
 data Options {
   file: cli.File?,
   json: Bool,                                     // print the plan as JSON
-  effort: search.Effort = search.default_effort,  // how long to search on a crowded tide
+  effort: slots.Effort = slots.default_effort,    // how long to search on a crowded tide
 }
 
 Options is cli.Cli { file as "FILE" }
@@ -31,7 +29,7 @@ fn main() -> u8 {
 
   // A misspelled field is refused, since skipping it would change the plan without a word.
   request = json.decode_strict<Request>(input) catch e { return report_error(1, "{e}") }
-  plan = plans.plan(request, options.effort) catch e { return report_error(1, "{e}") }
+  plan = slots.plan(request, options.effort) catch e { return report_error(1, "{e}") }
   output = if options.json {
     json.pretty(json.encode(plan)) + "\n"
   } else {

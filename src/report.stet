@@ -1,9 +1,6 @@
 // A plan as text, for a person to read.
 import unicode
-import ./plans { Plan }
-import ./prospects { Outcome }
-import ./units { Time }
-import ./windows { Window }
+import slots { Outcome, Plan, Time, Window }
 
 // Times are on the clock of `opens`, and have their date only if it's another day.
 pub fn text(plan: Plan, opens: Time) -> Text {

@@ -15,12 +15,12 @@ pub data Channel {
   gap_minutes: PositiveMinutes,
 }
 
-pub fn Channel.passage_minutes(self) -> Int { @reaches.sum(reach => reach.minutes) }
+internal fn Channel.passage_minutes(self) -> Int { @reaches.sum(reach => reach.minutes) }
 
 // Whether a ship that leaves at `departure`, `draft` centimetres deep, has the clearance at every
 // minute that it's in each reach. The tide is straight between one minute and the next, so this
 // covers the moments between them too.
-pub spec fn Channel.is_clear(self, water: Tide, departure: Int, draft: Int) -> Bool {
+internal spec fn Channel.is_clear(self, water: Tide, departure: Int, draft: Int) -> Bool {
   every at in 0..@reaches.size { @clears_reach(at, water, departure, draft) }
 }
 
@@ -34,13 +34,13 @@ spec fn Channel.clears_reach(self, at: Int, water: Tide, departure: Int, draft: 
 }
 
 // Whether this draft has the clearance, and a centimetre more wouldn't.
-pub spec fn Channel.is_deepest(self, water: Tide, departure: Int, draft: Int) -> Bool {
+internal spec fn Channel.is_deepest(self, water: Tide, departure: Int, draft: Int) -> Bool {
   @is_clear(water, departure, draft) and not @is_clear(water, departure, draft + 1)
 }
 
 // Returns the deepest draft that can leave at this minute, in centimetres. It's negative if even
 // the clearance alone doesn't fit.
-pub fn Channel.deepest_draft(self, water: Tide, departure: Int) -> Int {
+internal fn Channel.deepest_draft(self, water: Tide, departure: Int) -> Int {
   require tide.covers(water, departure, departure + @passage_minutes())
   claim @is_deepest(water, departure, result)
 

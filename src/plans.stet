@@ -19,8 +19,7 @@ pub data Plan is Json {
   exporters: List<Exporter>,  // with what they're now owed, for the next tide's request
 }
 
-// Proposes the departures for one high tide. The default effort is enough to find the best order
-// for up to 17 ready ships. With more ships or less effort, `is_best` says whether it was enough.
+// Does the work of `slots.plan`.
 pub fn plan(request: Request, effort: Effort = search.default_effort) -> Plan {
   claim if succeeds { accounts_for_ships(request, result.ships) }
   claim if succeeds { is_sailing_order(result.sailing_order, result.ships) }

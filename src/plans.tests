@@ -2,7 +2,7 @@ import time
 import ./samples { loaded_ship, loading_ship, open_from, usual_weights }
 import ./units
 import ./channel
-import ./report
+import ./slots/report
 
 // With the sample port, a full ship of this draft can leave from minute 260 to 280, which has room
 // for only one.

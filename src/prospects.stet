@@ -23,7 +23,7 @@ pub data ShipPlan {
 }
 
 // Whether the sailing in this outcome, if it has one, is one that the ship could make.
-pub spec fn Outcome.is_sound(self, conditions: Conditions, vessel: Ship) -> Bool {
+internal spec fn Outcome.is_sound(self, conditions: Conditions, vessel: Ship) -> Bool {
   opaque
   match self {
     :sails(sailing) | :passed_over(sailing) | :waits_for_cargo(sailing) => {
@@ -43,7 +43,7 @@ pub spec fn is_ready(conditions: Conditions, weights: Weights, vessel: Ship) -> 
 }
 
 // Whether this outcome is true of the ship. Just the ships that are ready sail or are passed over.
-pub spec fn Outcome.is_justified(
+internal spec fn Outcome.is_justified(
   self,
   conditions: Conditions,
   weights: Weights,
@@ -67,7 +67,7 @@ pub spec fn Outcome.is_justified(
 }
 
 // Whether this entry is the ship's, and has its windows for a full load and for the lightest.
-pub spec fn ShipPlan.describes(self, conditions: Conditions, vessel: Ship) -> Bool {
+internal spec fn ShipPlan.describes(self, conditions: Conditions, vessel: Ship) -> Bool {
   @name == vessel.name
     and @exporter == vessel.exporter
     and @lightest_cargo == max(vessel.minimum_cargo, vessel.loading.tonnes)

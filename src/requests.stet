@@ -36,17 +36,17 @@ pub Problem is Shown {
 }
 
 // Whether sailing with this cargo leaves no more behind than it would cost to keep the ship.
-pub spec fn Weights.is_worth_sailing(self, vessel: Ship, cargo: Int) -> Bool {
+internal spec fn Weights.is_worth_sailing(self, vessel: Ship, cargo: Int) -> Bool {
   vessel.full_cargo - cargo <= @waiting + @blocked_berth * vessel.ships_waiting
 }
 
 // Returns what it costs to keep this ship for a later tide, which is also the most cargo that it
 // will leave behind to sail on this one.
-pub fn Weights.cost_of_waiting(self, vessel: Ship) -> Int {
+internal fn Weights.cost_of_waiting(self, vessel: Ship) -> Int {
   @waiting + @blocked_berth * vessel.ships_waiting
 }
 
-pub spec fn Request.has_good_names(self) -> Bool {
+internal spec fn Request.has_good_names(self) -> Bool {
   @exporters.all_distinct(exporter => exporter.name)
     and @ships.all_distinct(vessel => vessel.name)
     and every vessel in @ships {
@@ -55,7 +55,7 @@ pub spec fn Request.has_good_names(self) -> Bool {
 }
 
 // Fails unless each name stands for one exporter or one ship.
-pub fn Request.check_names(self) {
+internal fn Request.check_names(self) {
   claim succeeds == @has_good_names()
 
   var exporters = Set<Text>(), ships = Set<Text>()

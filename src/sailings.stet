@@ -14,7 +14,7 @@ pub data Sailing {
 }
 
 // Whether this ship could make this sailing, if it had the channel to itself.
-pub spec fn Sailing.is_sound(self, conditions: Conditions, vessel: Ship) -> Bool {
+internal spec fn Sailing.is_sound(self, conditions: Conditions, vessel: Ship) -> Bool {
   conditions.opens.minute <= @departs.minute <= conditions.closes.minute
     and conditions.channel.is_clear(conditions.tide, @departs.minute, @draft.units)
     and vessel.floats_within(@cargo, @draft.units)
@@ -25,7 +25,7 @@ pub spec fn Sailing.is_sound(self, conditions: Conditions, vessel: Ship) -> Bool
 
 // Whether the ship carries all that it could at that minute, and the other figures are exact. The
 // times are on the clock of `opens`, since the report prints them with no offset.
-pub spec fn Sailing.is_exact(self, conditions: Conditions, vessel: Ship) -> Bool {
+internal spec fn Sailing.is_exact(self, conditions: Conditions, vessel: Ship) -> Bool {
   (channel, loading) = (conditions.channel, vessel.loading)
   spare = @least_clearance.units - channel.clearance.units
   conditions.is_most_cargo(vessel, @departs.minute, @cargo)
@@ -38,7 +38,7 @@ pub spec fn Sailing.is_exact(self, conditions: Conditions, vessel: Ship) -> Bool
 }
 
 // Whether the ship could carry no more than this at any minute of the tide.
-pub spec fn Sailing.is_fullest(self, conditions: Conditions, vessel: Ship) -> Bool {
+internal spec fn Sailing.is_fullest(self, conditions: Conditions, vessel: Ship) -> Bool {
   every minute: Int {
     every cargo: Tonnes {
       if conditions.can_sail(vessel, cargo, minute) { cargo <= @cargo }

@@ -122,7 +122,7 @@ fn holders_in_turn(exporters: [Exporter], ready: [Size]) -> List<Int> {
 
 // Returns how far short the exporter still is, once it has been given `sailed` departures. This is
 // its claim on one more, and at the end of the tide it's what the exporter is owed.
-pub fn Exporter.shortfall(self, due: Departures, sailed: Size) -> Departures {
+internal fn Exporter.shortfall(self, due: Departures, sailed: Size) -> Departures {
   claim result.units == max(0, @owed.units + due.units - sailed * 1000)
 
   Departures.units(max(0, @owed.units + due.units - sailed * 1000))

@@ -5,12 +5,12 @@ import ./units { Depth, Minutes, Time, Tonnes }
 pub data Loading { tonnes: Tonnes, time: Time, tonnes_per_hour: Tonnes = 0 }
 
 // Whether this cargo can be aboard by this minute, going by the report.
-pub spec fn Loading.is_aboard(self, cargo: Int, minute: Int) -> Bool {
+internal spec fn Loading.is_aboard(self, cargo: Int, minute: Int) -> Bool {
   minute >= @time.minute and (cargo - @tonnes) * 60 <= (minute - @time.minute) * @tonnes_per_hour
 }
 
 // Returns the first minute by which this cargo is aboard.
-pub fn Loading.minute_of(self, cargo: Tonnes) -> Int {
+internal fn Loading.minute_of(self, cargo: Tonnes) -> Int {
   require cargo == @tonnes or (cargo > @tonnes and @tonnes_per_hour > 0)
   claim @is_aboard(cargo, result) and not @is_aboard(cargo, result - 1)
 
@@ -38,22 +38,22 @@ pub data Ship {
     "tonnes_per_cm is so low that the empty ship would float above the water"
 
 // Ore doesn't come back out at an export berth, so what's aboard is a floor as the contract is.
-pub fn Ship.lightest_cargo(self) -> Tonnes { max(@minimum_cargo, @loading.tonnes) }
+internal fn Ship.lightest_cargo(self) -> Tonnes { max(@minimum_cargo, @loading.tonnes) }
 
 // Whether the ship sits no deeper than `draft` centimetres with this cargo.
-pub spec fn Ship.floats_within(self, cargo: Int, draft: Int) -> Bool {
+internal spec fn Ship.floats_within(self, cargo: Int, draft: Int) -> Bool {
   (@full_draft.units - draft) * @tonnes_per_cm.units <= (@full_cargo - cargo) * 100
 }
 
 // The draft with this cargo, rounded up to a centimetre.
-pub spec fn Ship.draft_in_cm(self, cargo: Int) -> Int {
+internal spec fn Ship.draft_in_cm(self, cargo: Int) -> Int {
   claim every draft: Int { @floats_within(cargo, draft) == (result <= draft) }
 
   @full_draft.units - ((@full_cargo - cargo) * 100).floor_div(@tonnes_per_cm.units)
 }
 
 // Returns the draft with this cargo, rounded up to a centimetre.
-pub fn Ship.draft_with(self, cargo: Tonnes) -> Depth {
+internal fn Ship.draft_with(self, cargo: Tonnes) -> Depth {
   require cargo <= @full_cargo
   claim @floats_within(cargo, result.units) and not @floats_within(cargo, result.units - 1)
 
@@ -61,14 +61,14 @@ pub fn Ship.draft_with(self, cargo: Tonnes) -> Depth {
 }
 
 // Whether the ship can have this cargo aboard, and be at the channel by `departure`.
-pub spec fn Ship.can_load(self, cargo: Int, departure: Int) -> Bool {
+internal spec fn Ship.can_load(self, cargo: Int, departure: Int) -> Bool {
   @loading.tonnes <= cargo <= @full_cargo
     and @loading.is_aboard(cargo, departure - @minutes_to_leave)
 }
 
 // Returns the most that can be aboard for this departure, or none if the ship can't be at the
 // channel by then with a cargo that it may sail with.
-pub fn Ship.most_loaded(self, departure: units.Minute) -> Tonnes? {
+internal fn Ship.most_loaded(self, departure: units.Minute) -> Tonnes? {
   minutes = departure - @minutes_to_leave - @loading.time.minute
   if minutes < 0 { return none }
   cargo = min(@full_cargo, @loading.tonnes + minutes * @loading.tonnes_per_hour / 60)
@@ -77,7 +77,7 @@ pub fn Ship.most_loaded(self, departure: units.Minute) -> Tonnes? {
 
 // Returns the most that the ship can sail with at this minute, if the channel takes `draft`
 // centimetres. Returns none if no cargo that it may sail with is both aboard and light enough.
-pub fn Ship.most_cargo(self, departure: units.Minute, draft: Int) -> Tonnes? {
+internal fn Ship.most_cargo(self, departure: units.Minute, draft: Int) -> Tonnes? {
   claim if result is some(cargo) {
     cargo >= @minimum_cargo and @can_load(cargo, departure) and @floats_within(cargo, draft)
   }

@@ -13,7 +13,7 @@ pub data Conditions { opens: Time, closes: Time, channel: Channel, tide: Tide }
     "the tide's readings must run from opens until a ship that leaves at closes is out"
 
 // Whether the ship could leave at this minute with this cargo, if it had the channel to itself.
-pub spec fn Conditions.can_sail(self, vessel: Ship, cargo: Int, minute: Int) -> Bool {
+internal spec fn Conditions.can_sail(self, vessel: Ship, cargo: Int, minute: Int) -> Bool {
   @opens.minute <= minute <= @closes.minute
     and cargo >= vessel.minimum_cargo
     and vessel.can_load(cargo, minute)
@@ -25,7 +25,7 @@ pub data Window { opens: Time, closes: Time }
 
 // Whether the windows hold every minute at which the ship could leave with this cargo, and no
 // other. They're in order, with a break between each and the next, and on the clock of `opens`.
-pub spec fn Conditions.has_windows(self, vessel: Ship, cargo: Int, found: [Window]) -> Bool {
+internal spec fn Conditions.has_windows(self, vessel: Ship, cargo: Int, found: [Window]) -> Bool {
   opaque
   are_apart(found)
     and are_on_clock(found, @opens)
@@ -69,7 +69,7 @@ pub fn DraftTable.new(conditions: Conditions) -> DraftTable {
 }
 
 // Returns the deepest draft that can leave at this minute, in centimetres.
-pub fn DraftTable.deepest(self, minute: Int) -> Int {
+internal fn DraftTable.deepest(self, minute: Int) -> Int {
   require @conditions.opens.minute <= minute <= @conditions.closes.minute
   claim @conditions.channel.is_deepest(@conditions.tide, minute, result)
 
@@ -78,7 +78,7 @@ pub fn DraftTable.deepest(self, minute: Int) -> Int {
 
 // Whether the ship can leave at this minute with any cargo from its lightest up to `most`, and no
 // other. If `most` is none, it can't leave at all.
-pub spec fn Conditions.is_most_cargo(self, vessel: Ship, minute: Int, most: Tonnes?) -> Bool {
+internal spec fn Conditions.is_most_cargo(self, vessel: Ship, minute: Int, most: Tonnes?) -> Bool {
   (if most is some(tonnes) { @can_sail(vessel, tonnes, minute) }) and every cargo: Tonnes {
     @can_sail(vessel, cargo, minute)
       == (most is some(tonnes) and vessel.lightest_cargo() <= cargo <= tonnes)
@@ -86,7 +86,7 @@ pub spec fn Conditions.is_most_cargo(self, vessel: Ship, minute: Int, most: Tonn
 }
 
 // Returns the most that the ship can sail with at this minute, or none if it can't leave.
-pub fn DraftTable.most_cargo(self, vessel: Ship, minute: Int) -> Tonnes? {
+internal fn DraftTable.most_cargo(self, vessel: Ship, minute: Int) -> Tonnes? {
   require @conditions.opens.minute <= minute <= @conditions.closes.minute
   claim @conditions.is_most_cargo(vessel, minute, result)
 
@@ -94,7 +94,7 @@ pub fn DraftTable.most_cargo(self, vessel: Ship, minute: Int) -> Tonnes? {
 }
 
 // Returns the most that the ship can sail with at each minute, starting at `opens`.
-pub fn DraftTable.cargoes(self, vessel: Ship) -> List<Tonnes?> {
+internal fn DraftTable.cargoes(self, vessel: Ship) -> List<Tonnes?> {
   claim result.size == @conditions.closes.minute - @conditions.opens.minute + 1
   claim every at, most in result {
     @conditions.is_most_cargo(vessel, @conditions.opens.minute + at, most)

@@ -1,13 +1,10 @@
-import ./requests { Request }
-import ./samples { loaded_ship, loading_ship, open_from, reading, usual_weights }
-import ./shares { Exporter }
-import ./tide { Tide }
-import ./windows { Conditions }
+import slots { Conditions, Exporter, Request, Tide }
+import ../samples { loaded_ship, loading_ship, open_from, reading, usual_weights }
 
 test "a tide on which nothing sails says why, and dates the times after midnight" {
   var conditions = open_from(0, 600)
   conditions.opens.offset = -120
-  plan = plans.plan(Request {
+  plan = slots.plan(Request {
     conditions,
     weights: usual_weights,
     exporters: [Exporter { name: "x", share: 1 }],
@@ -48,7 +45,7 @@ test "times given on other clocks are printed on that of opens, with each of a s
   conditions.closes.offset = -60
   var vessel = loaded_ship("a", "x", 16.50)
   vessel.loading.time.offset = 330
-  plan = plans.plan(Request {
+  plan = slots.plan(Request {
     conditions,
     weights: usual_weights,
     exporters: [Exporter { name: "x", share: 1 }],

@@ -2,16 +2,16 @@
 import cli
 import io
 import json
-import system
 import slots { Request }
+import system
 import ./report
 
 // Proposes the departures for one high tide, from a request in JSON. With no FILE, it reads
 // standard input.
 data Options {
   file: cli.File?,
-  json: Bool,                                     // print the plan as JSON
-  effort: slots.Effort = slots.default_effort,    // how long to search on a crowded tide
+  json: Bool,                                   // print the plan as JSON
+  effort: slots.Effort = slots.default_effort,  // how long to search on a crowded tide
 }
 
 Options is cli.Cli { file as "FILE" }

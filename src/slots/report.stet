@@ -1,6 +1,6 @@
 // A plan as text, for a person to read.
-import unicode
 import slots { Outcome, Plan, Time, Window }
+import unicode
 
 // Times are on the clock of `opens`, and have their date only if it's another day.
 pub fn text(plan: Plan, opens: Time) -> Text {

@@ -1,8 +1,8 @@
 // These tests run the real main on a simulated machine.
 import server/scenarios { CommandResult, run_command, start_command }
 
-const example: [u8] = embed "../examples/morning.json"
-const example_plan: [u8] = embed "../examples/morning.txt"
+const example: [u8] = embed "../../examples/morning.json"
+const example_plan: [u8] = embed "../../examples/morning.txt"
 
 fn example_text() -> Text { example.utf8_lossy() }
 
@@ -19,7 +19,7 @@ test "the example prints its plan" with scenarios {
 
 test "the plan in JSON has the exporters as the next request needs them" with scenarios {
   with_tool(() => {
-    plan = json.decode_strict<plans.Plan>(run_command("morning.json --json").stdout)
+    plan = json.decode_strict<slots.Plan>(run_command("morning.json --json").stdout)
     expect plan.sailing_order == ["Pacific Tern", "Cape Dunlin", "Iron Heron"]
     expect json.encode(plan.exporters[2]) == `{"name":"Mulga","share":20.00,"owed":1.000}`
   })
@@ -88,7 +88,7 @@ test "a damaged request is planned or refused, without a panic" (position: u16, 
   index = Int(position) % input.size
   if new_byte is some(byte) { input[index] = byte } else { input.truncate(index) }
   request = json.decode_strict<Request>(input) catch _ { return }
-  _ = plans.plan(request) catch _ { return }
+  _ = slots.plan(request) catch _ { return }
 }
 
 test "a search that's cut short says so" with scenarios {

@@ -94,6 +94,12 @@ test "a limit on departures holds though the channel has room" {
   expect plan(Request { ..request, max_departures: limit }).sailing_order.size == min(limit, 2)
 }
 
+test "a search that's cut short still sends a ship for which the channel is free" {
+  late = Ship { ..loading_ship("late", "x", 16.00, 68_000), ships_waiting: 3 }
+  request = request_for([late, loaded_ship("early", "y", 17.70)])
+  expect plan(request, effort: 1).sailing_order == ["early", "late"]
+}
+
 test "over many crowded tides, departures follow the shares and not the number of ships" {
   var request = request_for([loaded_ship("x", "x", 17.50), loaded_ship("x again", "x", 17.50)])
   for number in 0..4 { request.ships.push(loaded_ship("y {number}", "y", 17.50)) }

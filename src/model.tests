@@ -314,6 +314,20 @@ test "a crowded port's plan is the best unless it says otherwise, and settles th
   }
 }
 
+test "with any effort, no ship stays if the channel is free when it's willing to go" {
+  ports = from_to(0, port_count - 1).map(small_port) + from_to(0, 299).map(crowded_port)
+  for request in ports {
+    (all, gap) = (choices(request), request.conditions.channel.gap_minutes)
+    for effort in [1, 500] {
+      schedule = planned(request, plans.plan(request, effort))
+      if request.max_departures == schedule.size { continue }
+      for choice in all.filter(each => not order(schedule).has(each.ship)) {
+        expect schedule.any(other => (other.minute - choice.minute).abs() < gap)
+      }
+    }
+  }
+}
+
 fn minutes_in(found: [Window]) -> List<Int> {
   found.flat_map(window => from_to(window.opens.minute, window.closes.minute))
 }

@@ -41,6 +41,11 @@ pub fn plan(request: Request, effort: Effort = search.default_effort) -> Plan {
     }
   }
 
+  // Nor is a departure: below the limit, no ship stays if the channel is free when it could go.
+  claim if succeeds and request.max_departures != result.sailing_order.size {
+    leaves_no_opening(request, result.ships)
+  }
+
   // Priority is earned only for a ready ship that's passed over, and by the amount that's due.
   claim if succeeds {
     only_passed_over_earn(request.exporters, result.exporters, result.ships)

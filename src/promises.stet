@@ -78,6 +78,31 @@ pub spec fn keeps_gap(ships: [ShipPlan], gap: Int) -> Bool {
   }
 }
 
+// Whether each minute at which a ship that stays could have left, at a load that's worth it, is
+// within the gap of a ship that sails.
+pub spec fn leaves_no_opening(request: Request, ships: [ShipPlan]) -> Bool {
+  ships.size == request.ships.size and every at, vessel in request.ships {
+    ships[at].outcome is :sails(_) or every minute: Int {
+      if is_willing(request, vessel, minute) {
+        is_channel_taken(ships, minute, request.conditions.channel.gap_minutes)
+      }
+    }
+  }
+}
+
+spec fn is_willing(request: Request, vessel: Ship, minute: Int) -> Bool {
+  any cargo: Tonnes {
+    request.conditions.can_sail(vessel, cargo, minute)
+      and request.weights.is_worth_sailing(vessel, cargo)
+  }
+}
+
+spec fn is_channel_taken(ships: [ShipPlan], minute: Int, gap: Int) -> Bool {
+  any entry in ships {
+    entry.outcome is :sails(sailing) and (sailing.departs.minute - minute).abs() < gap
+  }
+}
+
 // Whether the names are those of the ships that sail, once each, from the first to leave to the
 // last.
 pub spec fn is_sailing_order(names: [Text], ships: [ShipPlan]) -> Bool {

@@ -14,13 +14,6 @@ spec fn can_grant(request: Request, ready: [Int], awards: [Award]) -> Bool {
   }
 }
 
-spec fn is_willing(request: Request, vessel: Ship, minute: Int) -> Bool {
-  any cargo: Tonnes {
-    request.conditions.can_sail(vessel, cargo, minute)
-      and request.weights.is_worth_sailing(vessel, cargo)
-  }
-}
-
 proof fn ready_ships_sail_or_are_passed_over(
   request: Request,
   ships: [ShipPlan],

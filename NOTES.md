@@ -25,7 +25,7 @@ SPEC.md is a brief, so each of these was decided here. The owner may want anothe
 5. An exporter earns priority only when its ship was ready and was passed over.
 6. Every ship is accounted for once: it sails, or the plan says why it stays.
 7. A ship's windows hold every minute at which it could leave with that cargo, and no other.
-8. If a ship is ready and a departure is allowed, at least one ship sails.
+8. No ready ship stays if a departure is still allowed and the channel is free when it could go.
 
 ## Other rules
 - A request is one tide, so `opens` and `closes` are at most 25 hours apart. If they span two high
@@ -39,7 +39,9 @@ SPEC.md is a brief, so each of these was decided here. The owner may want anothe
   To send it, the planner lowers its `full_cargo` and `full_draft`, or raises the weights.
 - The plan doesn't say when a ship that stays should stop loading, since it knows only this tide.
 - Of two orders that are worth the same, the one with more ships wins. Any other tie goes the same
-  way each time for the same request. An order's ships leave as early as its worth allows.
+  way each time for the same request. The best order's ships leave as early as its worth allows.
+- If the search is cut short, any opening that it left goes to the ship that adds most, and no other
+  ship is moved to make room.
 - What an exporter is due is rounded down to a thousandth of a departure, and what its priority adds
   to a departure's worth is rounded down to a tonne.
 - Priority doesn't expire. An exporter with a share of 0 never earns any, and its ships compete on

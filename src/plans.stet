@@ -79,12 +79,17 @@ fn send_off(
 ) -> (List<Text>, Int) {
   proved require drafts.conditions == request.conditions, ships.all_distinct(entry => entry.name)
   proved require ready.all_distinct(at => at), can_grant(request, ready, awards)
+  proved require every at, vessel in request.ships {
+    if prospects.is_ready(request.conditions, request.weights, vessel) { ready.has(at) }
+  }
+
   proved require accounts_for_ships(request, ships),
     not ships.any(entry => entry.outcome is :sails(_))
   claim accounts_for_ships(request, ships)
   claim keeps_gap(ships, request.conditions.channel.gap_minutes)
   claim result.0.size == awards.size and is_sailing_order(result.0, ships)
   claim result.1 == total_forgone(ships)
+  claim if fills_channel(request, ready, awards) { leaves_no_opening(request, ships) }
 
   var sailing_order = List<Text>(), cargo_forgone = 0
   for done, award in awards {
@@ -140,6 +145,7 @@ fn award_departures(
   proved require drafts.conditions == request.conditions
   claim can_grant(request, ready, result.awards)
   claim if request.max_departures is some(limit) { result.awards.size <= limit }
+  claim request.max_departures == result.awards.size or fills_channel(request, ready, result.awards)
   claim every at in ready {
     if request.max_departures != 0
         and request.ships.get(at) is some(vessel)
@@ -154,7 +160,7 @@ fn award_departures(
     bids,
     bonuses: fleets.map(size => List.filled(size, 0)),
     gap: request.conditions.channel.gap_minutes,
-    max_departures: request.max_departures else bids.size,
+    max_departures: request.max_departures else Size.largest(),
   }
 
   // The shares are of all the departures that the tide has room for.

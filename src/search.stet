@@ -41,6 +41,20 @@ pub spec fn Contest.allows(self, awards: [Award]) -> Bool {
   }
 }
 
+// Whether no other ship could be given a departure, unless one of these gave way.
+pub spec fn Contest.is_full(self, awards: [Award]) -> Bool {
+  awards.size == @max_departures or every bid, each in @bids {
+    every minute in 0..each.worths.size { not @is_open(awards, bid, minute) }
+  }
+}
+
+// Whether this ship could leave at this minute, as well as those that have awards.
+spec fn Contest.is_open(self, awards: [Award], bid: Int, minute: Int) -> Bool {
+  @bids.get(bid) is some(each)
+    and each.worths.get(minute) is some(some(_))
+    and every award in awards { award.bid != bid and (award.minute - minute).abs() >= @gap }
+}
+
 // Whether any ship could be given a departure.
 pub spec fn Contest.has_chance(self) -> Bool {
   @max_departures > 0 and any bid in @bids { bid.has_window() }
@@ -81,7 +95,7 @@ type Leader { score: Score = (0, 0), awards: List<Award> = [] }
   claim if @awards.is_empty() { @score == (0, 0) }
 
 pub fn solve(contest: Contest, effort: Effort) -> Solution {
-  claim contest.allows(result.awards)
+  claim contest.allows(result.awards) and contest.is_full(result.awards)
   claim if contest.has_chance() { not result.awards.is_empty() }
 
   outlooks = contest.bids.map(bid => Outlook(bid))
@@ -90,7 +104,61 @@ pub fn solve(contest: Contest, effort: Effort) -> Solution {
   is_best = contest.improve(edit leader, outlooks, min(quick_width, width))
     or contest.improve(edit leader, outlooks, width)
 
-  Solution { awards: leader.awards, is_best }
+  Solution { awards: contest.fill_openings(leader.awards), is_best }
+}
+
+// A search that's cut short may have left the channel free when another ship could use it.
+fn Contest.fill_openings(self, take awards: List<Award>) -> List<Award> {
+  proved require @allows(awards)
+  claim @allows(result) and @is_full(result)
+
+  while awards.size < @max_departures {
+    invariant @allows(awards)
+
+    opening = @best_opening(awards) else break
+    awards.insert(awards.partition_point(award => award.minute < opening.minute), opening)
+  }
+
+  awards
+}
+
+// Returns the award that would add most to these without moving any, or none if none fits.
+fn Contest.best_opening(self, awards: [Award]) -> Award? {
+  claim if result is some(award) {
+    @is_open(awards, award.bid, award.minute)
+  } else {
+    @is_full(awards)
+  }
+
+  var best: Finish? = none
+  for bid, each in @bids {
+    invariant if best is some(finish) {
+      @is_open(awards, finish.award.bid, finish.award.minute)
+    } else {
+      every tried in 0..bid {
+        every minute in 0..@bids[tried].worths.size { not @is_open(awards, tried, minute) }
+      }
+    }
+
+    if awards.any(award => award.bid == bid) { continue }
+    sailed = awards.count(award => @bids[award.bid].exporter == each.exporter)
+    for minute, own in each.worths {
+      invariant if best is some(finish) {
+        @is_open(awards, finish.award.bid, finish.award.minute)
+      } else {
+        (every tried in 0..bid {
+          every other in 0..@bids[tried].worths.size { not @is_open(awards, tried, other) }
+        }) and every earlier in 0..minute { not @is_open(awards, bid, earlier) }
+      }
+
+      worth = (own else continue) + @bonuses[each.exporter][sailed]
+      if awards.any(award => (award.minute - minute).abs() < @gap) { continue }
+      if best is some(found) and found.worth >= worth { continue }
+      best = Finish { award: Award { bid, minute }, worth }
+    }
+  }
+
+  best?.award
 }
 
 // Returns how many groups of each size the effort pays for.

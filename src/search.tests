@@ -38,6 +38,16 @@ test "an exporter's second departure earns its second bonus" {
   expect order(Contest { ..contest(bids), bonuses: [[9, 2], [3]] }) == [(0, 0), (2, 30)]
 }
 
+test "an opening goes to the ship that adds most, at the first minute at which it's worth that" {
+  var rising = bid(1, 40, 45, 4)
+  rising.worths[35] = 1
+  bids = [bid(0, 0, 0, 1), bid(0, 30, 50, 5), rising, bid(0, 99, 99, 0)]
+  problem = Contest { ..contest(bids), bonuses: [[9, 1, 0], [3]] }
+  first = Award { bid: 0, minute: 0 }
+  expect problem.fill_openings([first])
+    == [first, Award { bid: 2, minute: 40 }, Award { bid: 3, minute: 99 }]
+}
+
 type Small = Int where 0 <= it <= 5
 
 data Drawn { is_second_exporter: Bool, worths: [Small?; 7] }

@@ -14,6 +14,20 @@ spec fn can_grant(request: Request, ready: [Int], awards: [Award]) -> Bool {
   }
 }
 
+// Whether each of these ships has an award, or is only willing to leave within the gap of one.
+spec fn fills_channel(request: Request, ready: [Int], awards: [Award]) -> Bool {
+  (opens, gap) = (request.conditions.opens.minute, request.conditions.channel.gap_minutes)
+  every bid, ship in ready {
+    request.ships.get(ship) is some(vessel) and every minute: Int {
+      if is_willing(request, vessel, minute) {
+        any award in awards {
+          award.bid == bid or (opens + award.minute - minute).abs() < gap
+        }
+      }
+    }
+  }
+}
+
 proof fn ready_ships_sail_or_are_passed_over(
   request: Request,
   ships: [ShipPlan],

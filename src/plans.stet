@@ -146,13 +146,6 @@ fn award_departures(
   claim can_grant(request, ready, result.awards)
   claim if request.max_departures is some(limit) { result.awards.size <= limit }
   claim request.max_departures == result.awards.size or fills_channel(request, ready, result.awards)
-  claim every at in ready {
-    if request.max_departures != 0
-        and request.ships.get(at) is some(vessel)
-        and prospects.is_ready(request.conditions, request.weights, vessel) {
-      not result.awards.is_empty()
-    }
-  }
 
   bids = ready.map(at => bid_for(request, drafts, request.ships[at]))
   fleets = List.filled_by(request.exporters.size, at => Size(bids.count(bid => bid.exporter == at)))

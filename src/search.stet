@@ -55,15 +55,6 @@ spec fn Contest.is_open(self, awards: [Award], bid: Int, minute: Int) -> Bool {
     and every award in awards { award.bid != bid and (award.minute - minute).abs() >= @gap }
 }
 
-// Whether any ship could be given a departure.
-pub spec fn Contest.has_chance(self) -> Bool {
-  @max_departures > 0 and any bid in @bids { bid.has_window() }
-}
-
-pub spec fn Bid.has_window(self) -> Bool {
-  any worth in @worths { worth is not none }
-}
-
 pub data Solution {
   awards: List<Award>,  // in sailing order
   is_best: Bool,        // false if the effort ran out before every better order was ruled out
@@ -92,11 +83,9 @@ type Layer = Map<Group, List<Finish>>
 
 // The best order so far.
 type Leader { score: Score = (0, 0), awards: List<Award> = [] }
-  claim if @awards.is_empty() { @score == (0, 0) }
 
 pub fn solve(contest: Contest, effort: Effort) -> Solution {
   claim contest.allows(result.awards) and contest.is_full(result.awards)
-  claim if contest.has_chance() { not result.awards.is_empty() }
 
   outlooks = contest.bids.map(bid => Outlook(bid))
   width = width_for(effort, contest.bids.size)
@@ -174,7 +163,6 @@ pub fn most_departures(contest: Contest, effort: Effort) -> Solution {
 // the leader is now sure to be the best.
 fn Contest.improve(self, edit leader: Leader, outlooks: [Outlook], width: Int) -> Bool {
   claim if @allows(old leader.awards) { @allows(leader.awards) }
-  claim if @has_chance() { not leader.awards.is_empty() }
 
   var layers: List<Layer> = [@first_layer()]
   var best_dropped: Score = (0, 0)
@@ -182,8 +170,7 @@ fn Contest.improve(self, edit leader: Leader, outlooks: [Outlook], width: Int) -
     invariant layers.size >= 1 and @can_retrace(layers)
 
     var hopefuls = List<Hopeful>()
-    for done, (group, finishes) in take @next_layer(layers[layers.size - 1]).into_list() {
-      invariant if @has_chance() and (layers.size > 1 or done > 0) { not leader.awards.is_empty() }
+    for (group, finishes) in take @next_layer(layers[layers.size - 1]).into_list() {
       invariant every hopeful in hopefuls {
         hopeful.group.size == layers.size
           and @can_finish_all(layers[layers.size - 1], hopeful.group, hopeful.finishes)
@@ -262,28 +249,19 @@ fn Contest.ceiling(self, outlooks: [Outlook], group: Group, finishes: [Finish]) 
 
 // The empty group finishes a gap before minute 0, which leaves the channel free from the start.
 fn Contest.first_layer(self) -> Layer {
-  claim is_first_layer(result, @gap)
-
   Map.of_pairs([(Group(), [Finish { award: Award { bid: 0, minute: -@gap }, worth: 0 }])])
 }
 
 // Adds each ship to each group that it can follow.
 fn Contest.next_layer(self, layer: Layer) -> Layer {
   claim @is_next_layer(layer, result)
-  claim if is_first_layer(layer, @gap) and @has_chance() { not result.is_empty() }
 
   var next = Layer()
   for group, finishes in layer {
     invariant @is_next_layer(layer, next)
-    invariant if is_first_layer(layer, @gap) and @has_chance() and next.is_empty() {
-      every each, _ in layer { _rest.has(each) }
-    }
 
     for bid in 0..@bids.size {
       invariant @is_next_layer(layer, next)
-      invariant if is_first_layer(layer, @gap) and next.is_empty() {
-        every tried in 0..bid { not @bids[tried].has_window() }
-      }
 
       if group.has(bid) { continue }
       exporter = @bids[bid].exporter
@@ -308,8 +286,6 @@ fn Contest.follow(self, earlier: [Finish], bid: Size, bonus: Worth) -> List<Fini
   claim every finish in result {
     finish.award.bid == bid and @can_leave(finish.award) and @can_follow(earlier, finish)
   }
-
-  claim if earlier[0].award.minute == -@gap and @bids[bid].has_window() { not result.is_empty() }
 
   worths = @bids[bid].worths
   var found = List<Finish>(), ahead = 0

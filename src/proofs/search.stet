@@ -27,12 +27,6 @@ spec fn Contest.can_retrace(self, layers: [Layer]) -> Bool {
   }
 }
 
-spec fn is_first_layer(layer: Layer, gap: Int) -> Bool {
-  layer.size == 1 and every group, finishes in layer {
-    group.is_empty() and finishes.size == 1 and finishes[0].award.minute == -gap
-  }
-}
-
 // Whether each group is one from the layer before with another ship, which leaves last.
 spec fn Contest.is_next_layer(self, before: Layer, layer: Layer) -> Bool {
   every group, finishes in layer {

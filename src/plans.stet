@@ -147,6 +147,12 @@ fn award_departures(
   claim if request.max_departures is some(limit) { result.awards.size <= limit }
   claim request.max_departures == result.awards.size or fills_channel(request, ready, result.awards)
 
+  // An order that's priced on a wrong count of the tide's room isn't known to be the best.
+  claim if result.is_best {
+    search.most_departures returned Solution { is_best: true, .. }
+      and last search.solve returned Solution { is_best: true, .. }
+  }
+
   bids = ready.map(at => bid_for(request, drafts, request.ships[at]))
   fleets = List.filled_by(request.exporters.size, at => Size(bids.count(bid => bid.exporter == at)))
   unshared = Contest {

@@ -14,6 +14,11 @@ SPEC.md is a brief, so each of these was decided here. The owner may want anothe
    would give priority to an exporter that had no ship ready, which the spec forbids.
 5. **Do ships differ in speed?** No. All take the same time over a reach, so a gap at the start of
    the channel is the same gap all along it. One tide curve serves the whole channel.
+6. **Should tide readings that are far apart be refused?** They aren't. If a low water is missing,
+   the straight line runs above the real tide, and a ship is planned through water that isn't there.
+   A greatest interval would stop that, but would refuse a table of just the high and low waters.
+7. **Should the search's memory be capped?** It isn't, so that 17 ships are searched in full on any
+   tide. That can take gigabytes, as README.md says. A cap would cut some of those searches short.
 
 ## Rules that must always hold
 1. No ship has less than the required clearance under it, anywhere in the channel, at any moment of
@@ -34,7 +39,8 @@ SPEC.md is a brief, so each of these was decided here. The owner may want anothe
   `opens` a gap after it.
 - The clearance is all that's allowed for squat, swell and heel. The planner includes those in it.
 - Rounding favours safety: the tide is rounded down to a centimetre, a draft up to a centimetre, and
-  cargo down to a tonne.
+  cargo down to a tonne. `loaded_by` is rounded up to a minute, so the loader has to stop at `cargo`,
+  and not at that time.
 - A ship that can't sail full on any tide waits until its cost of waiting covers the cargo forgone.
   To send it, the planner lowers its `full_cargo` and `full_draft`, or raises the weights.
 - The plan doesn't say when a ship that stays should stop loading, since it knows only this tide.
@@ -45,7 +51,8 @@ SPEC.md is a brief, so each of these was decided here. The owner may want anothe
 - What an exporter is due is rounded down to a thousandth of a departure, and what its priority adds
   to a departure's worth is rounded down to a tonne.
 - Priority doesn't expire. An exporter with a share of 0 never earns any, and its ships compete on
-  their own worth and on what it's already owed.
+  their own worth and on what it's already owed. Each of its departures spends that, even on a tide
+  with room for every ship.
 - A request is refused if it has an unknown field, a repeated name, an unknown exporter, or a ship
   whose `tonnes_per_cm` would lift it out of the water when it's empty.
 - Numbers have ranges far beyond any real port, such as 10 million tonnes, and a refusal names the

@@ -6,7 +6,7 @@ import ./windows { Conditions, DraftTable }
 pub data Sailing {
   departs: Time,    // when it enters the channel
   clears: Time,     // when it leaves the last reach
-  loaded_by: Time,  // when its cargo is aboard, and loading stops
+  loaded_by: Time,  // the first whole minute by which its cargo is aboard
   cargo: Tonnes,
   forgone: Tonnes,  // the part of its full cargo that it leaves behind
   draft: Depth,

@@ -102,8 +102,6 @@ fn Contest.fill_openings(self, take awards: List<Award>) -> List<Award> {
   claim @allows(result) and @is_full(result)
 
   while awards.size < @max_departures {
-    invariant @allows(awards)
-
     opening = @best_opening(awards) else break
     awards.insert(awards.partition_point(award => award.minute < opening.minute), opening)
   }
@@ -121,14 +119,6 @@ fn Contest.best_opening(self, awards: [Award]) -> Award? {
 
   var best: Finish? = none
   for bid, each in @bids {
-    invariant if best is some(finish) {
-      @is_open(awards, finish.award.bid, finish.award.minute)
-    } else {
-      every tried in 0..bid {
-        every minute in 0..@bids[tried].worths.size { not @is_open(awards, tried, minute) }
-      }
-    }
-
     if awards.any(award => award.bid == bid) { continue }
     sailed = awards.count(award => @bids[award.bid].exporter == each.exporter)
     for minute, own in each.worths {

@@ -1,24 +1,7 @@
 # Notes
 
 ## Open questions about the spec
-SPEC.md is a brief, so each of these was decided here. The owner may want another answer.
-
-1. **How do shares, blocked berths and cargo weigh against each other?** All three are priced in
-   tonnes of cargo, by weights that the planner supplies. There are no default weights.
-2. **When is a ship "ready"?** When it could have sailed on this tide with the channel to itself, at
-   a load worth sailing with. So a ship that's still loading can be ready. One that's too deep for
-   the tide isn't, and nor is one that would rather wait than leave so much cargo behind.
-3. **Does every ship that's passed over earn priority?** No. Its exporter earns only what it fell
-   short of its share, or else berthing more ships would buy more departures than the contract gives.
-4. **Do shares count over a year, or tide by tide?** Tide by tide. Catching up on a year's share
-   would give priority to an exporter that had no ship ready, which the spec forbids.
-5. **Do ships differ in speed?** No. All take the same time over a reach, so a gap at the start of
-   the channel is the same gap all along it. One tide curve serves the whole channel.
-6. **Should tide readings that are far apart be refused?** They aren't. If a low water is missing,
-   the straight line runs above the real tide, and a ship is planned through water that isn't there.
-   A greatest interval would stop that, but would refuse a table of just the high and low waters.
-7. **Should the search's memory be capped?** It isn't, so that 17 ships are searched in full on any
-   tide. That can take gigabytes, as README.md says. A cap would cut some of those searches short.
+None.
 
 ## Rules that must always hold
 1. No ship has less than the required clearance under it, anywhere in the channel, at any moment of
@@ -31,10 +14,29 @@ SPEC.md is a brief, so each of these was decided here. The owner may want anothe
 6. Every ship is accounted for once: it sails, or the plan says why it stays.
 7. A ship's windows hold every minute at which it could leave with that cargo, and no other.
 8. No ready ship stays if a departure is still allowed and the channel is free when it could go.
+9. No plan or window rests on water that was guessed across more than 30 minutes.
+10. A request whose readings are close enough over the stretch that it uses is never refused for
+    their spacing.
 
 ## Other rules
+- Shares, blocked berths and cargo are all priced in tonnes of cargo, by weights that the planner
+  supplies. There are no default weights.
+- A ship is "ready" when it could have sailed on this tide with the channel to itself, at a load
+  worth sailing with. So a ship that's still loading can be ready. One that's too deep for the tide
+  isn't, and nor is one that would rather wait than leave so much cargo behind.
+- Not every ship that's passed over earns priority. Its exporter earns only what it fell short of
+  its share, or else berthing more ships would buy more departures than the contract gives.
+- Shares count tide by tide. Catching up on a year's share would give priority to an exporter that
+  had no ship ready, which the spec forbids.
+- All ships take the same time over a reach, so a gap at the start of the channel is the same gap
+  all along it. One tide curve serves the whole channel.
+- The search's memory isn't capped, so that up to 17 ready ships are searched in full on any tide at
+  the default effort. That can take gigabytes, and README.md has to say what it can cost.
 - A request is one tide, so `opens` and `closes` are at most 25 hours apart. If they span two high
   waters, those are shared out as one.
+- The stretch that a request uses runs from `opens` until a ship that leaves at `closes` is out.
+  Two neighbouring readings may be at most 30 minutes apart if any of the time between them lies
+  inside it. A request that breaks this is refused, even with no ships, and no option turns that off.
 - The channel is taken to be free from `opens`. If another ship has just left, the planner sets
   `opens` a gap after it.
 - The clearance is all that's allowed for squat, swell and heel. The planner includes those in it.

@@ -1,12 +1,16 @@
 // Uses the library to plan two tides, each with room for one ship. The exporter that's passed over
 // on the first tide is owed priority, and wins the second.
 import slots {
-  Channel, Conditions, Exporter, Loading, Reach, Reading, Request, Ship, Time, Weights,
+  Channel, Conditions, Exporter, Level, Loading, Reach, Reading, Request, Ship, Time, Weights,
 }
 
 fn conditions_around(high_water: Time) -> Conditions {
+  // The tide's height each half hour, from three hours before high water until three hours after.
+  heights: List<Level> = [
+    4.50, 4.80, 5.10, 5.40, 5.70, 6.00, 6.30, 6.00, 5.70, 5.40, 5.10, 4.80, 4.50,
+  ]
+
   before = high_water.with_minute(high_water.minute - 180)
-  after = high_water.with_minute(high_water.minute + 180)
   Conditions {
     opens: before,
     closes: high_water,
@@ -15,11 +19,9 @@ fn conditions_around(high_water: Time) -> Conditions {
       clearance: 1.20,
       gap_minutes: 30,
     },
-    tide: [
-      Reading { time: before, height: 4.50 },
-      Reading { time: high_water, height: 6.30 },
-      Reading { time: after, height: 4.50 },
-    ],
+    tide: List.filled_by(heights.size, at => {
+      Reading { time: before.with_minute(before.minute + at * 30), height: heights[at] }
+    }),
   }
 }
 

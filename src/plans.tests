@@ -1,5 +1,5 @@
 import time
-import ./samples { loaded_ship, loading_ship, open_from, usual_weights }
+import ./samples { loaded_ship, loading_ship, open_from, reading, usual_weights }
 import ./units
 import ./channel
 import ./slots/report
@@ -136,7 +136,9 @@ test "numbers from the ends of their ranges are planned without a panic" (
     opens: units.Time { minute: 0, offset },
     closes: units.Time { minute: 60 },
     channel: channel.Channel { reaches, clearance, gap_minutes },
-    tide: [samples.reading(-1_000_000_000, heights.0), samples.reading(4_000_000_000, heights.1)],
+    tide: [reading(-1_000_000_000, heights.0)]
+      + [0, 30, 60].map(minute => reading(minute, heights.1))
+      + [69, 4_000_000_000].map(minute => reading(minute, heights.0)),
   }
 
   proposal = plan(request) catch shares.TooMuchOwed(_) { return }

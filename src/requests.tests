@@ -1,4 +1,4 @@
-import ./samples { loaded_ship, open_from, reading, usual_weights }
+import ./samples { loaded_ship, open_from, sampled_tide, usual_weights }
 
 fn named(exporters: [Str], ships: [(Str, Str)]) -> Request {
   Request {
@@ -19,8 +19,9 @@ test "names have to be distinct, and exporters known" {
 // Reads a request whose channel opens as 1970 begins, and closes at this time.
 fn closing_at(closes: Str) -> Request {
   var request = named([], [])
-  request.conditions.tide = [reading(0, 1.00), reading(2000, 1.00)]
-  json.decode_strict<Request>(json.encode(request).replace("1970-01-01T10:00Z", closes))
+  request.conditions.tide = sampled_tide(2000, _ => 100)
+  text = json.encode(request).replace(`"closes":"1970-01-01T10:00Z`, `"closes":"` + closes)
+  json.decode_strict<Request>(text)
 }
 
 test "the channel may be open for one minute or for 25 hours, but no longer" {

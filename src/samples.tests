@@ -10,8 +10,18 @@ pub fn reading(minute: Minute, height: Level) -> Reading {
   Reading { time: Time { minute }, height }
 }
 
+// Has a reading every 20 minutes from minute 0 to `last`.
+pub fn sampled_tide(last: Int, centimetres_at: fn(Int) -> Int) -> Tide {
+  List.filled_by(last / 20 + 1, at => reading(at * 20, Level.units(centimetres_at(at * 20))))
+}
+
 // Rises a centimetre a minute to 3 m at minute 300, and falls as fast.
-pub fn one_tide() -> Tide { [reading(0, 0.00), reading(300, 3.00), reading(700, -1.00)] }
+pub fn one_tide() -> Tide { sampled_tide(700, minute => 300 - (minute - 300).abs()) }
+
+// Rises and falls a centimetre a minute, with peaks of 2 m at minutes 200 and 400.
+pub fn double_peak() -> Tide {
+  sampled_tide(700, minute => 200 - min((minute - 200).abs(), (minute - 400).abs()))
+}
 
 // With `one_tide`, the deepest draft is 15 m plus a centimetre a minute until minute 270, and then
 // falls a centimetre a minute.

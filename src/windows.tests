@@ -1,4 +1,4 @@
-import ./samples { loaded_ship, loading_ship, open_from, reading }
+import ./samples { double_peak, loaded_ship, loading_ship, open_from }
 
 fn spans(conditions: Conditions, vessel: Ship, cargo: Tonnes) -> List<(Int, Int)> {
   DraftTable(conditions)
@@ -25,14 +25,6 @@ test "a lighter load widens the window at both ends" {
 }
 
 test "a tide with a double peak gives two windows" {
-  tide: Tide = [
-    reading(0, 0.00),
-    reading(200, 2.00),
-    reading(300, 1.00),
-    reading(400, 2.00),
-    reading(700, -1.00),
-  ]
-
-  expect spans(Conditions { ..open_from(0, 600), tide }, loaded_ship("a", "x", 16.50), 100_000)
-    == [(150, 190), (350, 390)]
+  conditions = Conditions { ..open_from(0, 600), tide: double_peak() }
+  expect spans(conditions, loaded_ship("a", "x", 16.50), 100_000) == [(150, 190), (350, 390)]
 }

@@ -1,5 +1,5 @@
-import slots { Conditions, Exporter, Request, Tide }
-import ../samples { loaded_ship, loading_ship, open_from, reading, usual_weights }
+import slots { Conditions, Exporter, Request }
+import ../samples { double_peak, loaded_ship, loading_ship, open_from, usual_weights }
 
 test "a tide on which nothing sails says why, and dates the times after midnight" {
   var conditions = open_from(0, 600)
@@ -32,15 +32,7 @@ test "a tide on which nothing sails says why, and dates the times after midnight
 }
 
 test "times given on other clocks are printed on that of opens, with each of a ship's windows" {
-  tide: Tide = [
-    reading(0, 0.00),
-    reading(200, 2.00),
-    reading(300, 1.00),
-    reading(400, 2.00),
-    reading(700, -1.00),
-  ]
-
-  var conditions = Conditions { ..open_from(0, 600), tide }
+  var conditions = Conditions { ..open_from(0, 600), tide: double_peak() }
   conditions.opens.offset = 480
   conditions.closes.offset = -60
   var vessel = loaded_ship("a", "x", 16.50)

@@ -56,6 +56,78 @@ test "a mistake in the request is named, and nothing is planned" with scenarios 
   })
 }
 
+// Runs the command on this request, and expects it to refuse the tide's spacing.
+fn expect_too_sparse(request: Str) {
+  with_tool(() => {
+    expect run_command("", input: request) == CommandResult {
+      exit_code: 1,
+      stderr: "slots: \"conditions\": the tide's readings must be at most 30 minutes apart "
+        + "from opens until a ship that leaves at closes is out\n",
+    }
+  })
+}
+
+fn expect_example_plan(request: Str) {
+  with_tool(() => {
+    expect run_command("", input: request) == CommandResult { stdout: example_plan.utf8_lossy() }
+  })
+}
+
+// Replaces the items of the list in this field, which mustn't hold another list.
+fn with_items(request: Str, field: Str, items: Str) -> Text {
+  (head, some(rest)) = request.cut_text("\"{field}\": [") else panic("no such field")
+  (_, some(tail)) = rest.cut(']') else panic("the list doesn't end")
+  "{head}\"{field}\": [{items}]{tail}"
+}
+
+// The example, without the readings whose times hold any of these.
+fn without_readings(times: [Str]) -> Text {
+  example_text()
+    .lines()
+    .filter(line => not (line.contains("height") and times.any(time => line.contains(time))))
+    .join("\n")
+}
+
+test "a tide of just the high waters is refused, even with no ships" with scenarios {
+  high_waters = ["2027-01-08T21:05", "2027-01-09T09:30", "2027-01-09T21:55"].map(
+    time => `{"time": "` + time + `+08:00", "height": 6.50}`
+  )
+  request = with_items(example_text(), "tide", high_waters.join(", "))
+  expect_too_sparse(each(request, with_items(request, "ships", "")))
+}
+
+test "an hourly tide table is refused" with scenarios {
+  expect_too_sparse(without_readings([":30+"]))
+}
+
+test "readings that are 31 minutes apart are refused" with scenarios {
+  expect_too_sparse(example_text().replace("T09:30+08:00", "T09:31+08:00"))
+}
+
+test "readings may be 30 minutes apart, whatever clock they're on" with scenarios {
+  expect_example_plan(example_text().replace("T09:30+08:00", "T01:30+00:00"))
+}
+
+// The example with no readings between 04:00 and 05:00, or between 14:00 and 15:00. A passage takes
+// 2 hours and 10 minutes.
+fn with_sparse_ends(opens: Str, closes: Str) -> Text {
+  without_readings(["T04:30", "T14:30"])
+    .replace(`"opens": "2027-01-09T05:00`, `"opens": "2027-01-09T` + opens)
+    .replace(`"closes": "2027-01-09T12:00`, `"closes": "2027-01-09T` + closes)
+}
+
+test "readings may be far apart outside the stretch that a request uses" with scenarios {
+  expect_example_plan(with_sparse_ends("05:00", "11:50"))
+}
+
+test "a stretch that begins a minute too soon for its readings is refused" with scenarios {
+  expect_too_sparse(with_sparse_ends("04:59", "11:50"))
+}
+
+test "a stretch that ends a minute too late for its readings is refused" with scenarios {
+  expect_too_sparse(with_sparse_ends("05:00", "11:51"))
+}
+
 test "a debt that would outgrow its range is named, and nothing is planned" with scenarios {
   var request = json.decode_strict<Request>(example)
   request.weights.priority = 0

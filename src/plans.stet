@@ -25,6 +25,9 @@ pub fn plan(request: Request, effort: Effort = search.default_effort) -> Plan {
   claim if succeeds { is_sailing_order(result.sailing_order, result.ships) }
   claim if succeeds { result.cargo_forgone == total_forgone(result.ships) }
 
+  // No plan rests on water that was guessed across more than 30 minutes.
+  claim if succeeds { request.conditions.has_known_water() }
+
   // Ships keep the gap, and no more leave than the limit.
   claim if succeeds {
     keeps_gap(result.ships, request.conditions.channel.gap_minutes)

@@ -13,6 +13,15 @@ pub fn covers(tide: Tide, first: Int, last: Int) -> Bool {
   tide[0].time.minute <= first and last <= tide[tide.size - 1].time.minute
 }
 
+// Whether this minute has a reading of its own, or lies between two at most half an hour apart.
+pub spec fn is_known(tide: Tide, minute: Int) -> Bool {
+  any earlier in tide {
+    any later in tide {
+      earlier.time.minute <= minute <= later.time.minute <= earlier.time.minute + 30
+    }
+  }
+}
+
 // The height on the line between the readings on either side of this minute, in whole centimetres.
 pub spec fn height_on_line(tide: Tide, minute: Int) -> Int {
   opaque

@@ -12,6 +12,12 @@ pub data Conditions { opens: Time, closes: Time, channel: Channel, tide: Tide }
     tides.covers(tide, opens.minute, closes.minute + channel.passage_minutes()),
     "the tide's readings must run from opens until a ship that leaves at closes is out"
 
+// Whether the tide is known at every minute at which a ship could be in the channel.
+internal spec fn Conditions.has_known_water(self) -> Bool {
+  last = @closes.minute + @channel.reaches.sum(reach => reach.minutes)
+  every minute in @opens.minute..=last { tides.is_known(@tide, minute) }
+}
+
 // Whether the ship could leave at this minute with this cargo, if it had the channel to itself.
 internal spec fn Conditions.can_sail(self, vessel: Ship, cargo: Int, minute: Int) -> Bool {
   @opens.minute <= minute <= @closes.minute
@@ -51,6 +57,7 @@ spec fn are_apart(found: [Window]) -> Bool {
 
 // The deepest draft for each minute of the tide, which is worked out once for all the ships.
 pub type DraftTable { pub readonly conditions: Conditions, drafts: List<Int> }
+  claim @conditions.has_known_water()
   claim @drafts.size == @conditions.closes.minute - @conditions.opens.minute + 1
   claim every at, draft in @drafts {
     @conditions.channel.is_deepest(@conditions.tide, @conditions.opens.minute + at, draft)

@@ -15,8 +15,8 @@ None.
 7. A ship's windows hold every minute at which it could leave with that cargo, and no other.
 8. No ready ship stays if a departure is still allowed and the channel is free when it could go.
 9. No plan or window rests on water that was guessed across more than 30 minutes.
-10. A request whose readings are close enough over the stretch that it uses is never refused for
-    their spacing.
+10. A request whose readings are close enough over the stretch that it uses, from `opens` until a
+    ship that leaves at `closes` is out, is never refused for their spacing.
 
 ## Other rules
 - Shares, blocked berths and cargo are all priced in tonnes of cargo, by weights that the planner
@@ -34,9 +34,7 @@ None.
   the default effort. That can take gigabytes, and README.md has to say what it can cost.
 - A request is one tide, so `opens` and `closes` are at most 25 hours apart. If they span two high
   waters, those are shared out as one.
-- The stretch that a request uses runs from `opens` until a ship that leaves at `closes` is out.
-  Two neighbouring readings may be at most 30 minutes apart if any of the time between them lies
-  inside it. A request that breaks this is refused, even with no ships, and no option turns that off.
+- No option turns off the limit of 30 minutes between the tide's readings.
 - The channel is taken to be free from `opens`. If another ship has just left, the planner sets
   `opens` a gap after it.
 - The clearance is all that's allowed for squat, swell and heel. The planner includes those in it.

@@ -10,7 +10,9 @@ pub data Conditions { opens: Time, closes: Time, channel: Channel, tide: Tide }
     closes.minute - opens.minute <= units.longest_tide,
     "opens and closes are over 25 hours apart, so they aren't on one tide",
     tides.covers(tide, opens.minute, closes.minute + channel.passage_minutes()),
-    "the tide's readings must run from opens until a ship that leaves at closes is out"
+    "the tide's readings must run from opens until a ship that leaves at closes is out",
+    tides.has_close_readings(tide, opens.minute, closes.minute + channel.passage_minutes()),
+    "the tide's readings must be at most 30 minutes apart from opens until a ship that leaves at closes is out"
 
 // Whether the tide is known at every minute at which a ship could be in the channel.
 internal spec fn Conditions.has_known_water(self) -> Bool {

@@ -1,22 +1,30 @@
 # Notes
 
 ## Open questions about the spec
-None.
+1. Should a ship that's only too slow for the later tides be told to stop at its lightest cargo? The
+   ticket says so of any ship that no later tide can take, and the plan does it. But if the list is
+   short and the ship has just berthed, it's told to stop at its minimum, though the tide after the
+   last might take it full. README.md tells the planner to give tides until every ship could be full.
 
 ## Rules that must always hold
 1. No ship has less than the required clearance under it, anywhere in the channel, at any moment of
    its passage.
-2. No two ships are closer than the required gap, anywhere in the channel, and no more sail than
-   `max_departures`.
+2. No two ships that sail are closer than the required gap, anywhere in the channel, and no more sail
+   than `max_departures`. A later sailing isn't a booking, so neither limits it.
 3. No ship sails with less than its contract minimum.
 4. No ship is planned with ore that it can't have loaded in time, or without ore that's already aboard.
-5. An exporter earns priority only when its ship was ready and was passed over.
+5. An exporter earns priority only when its ship was ready on this tide and was passed over.
 6. Every ship is accounted for once: it sails, or the plan says why it stays.
 7. A ship's windows hold every minute at which it could leave with that cargo, and no other.
 8. No ready ship stays if a departure is still allowed and the channel is free when it could go.
-9. No plan or window rests on water that was guessed across more than 30 minutes.
+9. No plan, window or later sailing rests on water that was guessed across more than 30 minutes.
 10. A request whose readings are close enough over the stretch that it uses, from `opens` until a
-    ship that leaves at `closes` is out, is never refused for their spacing.
+    ship that leaves at `closes` is out, is never refused for their spacing. That goes for each later
+    tide too.
+11. A ship that stops loading where the plan says can make its later sailing, with the required
+    clearance throughout the channel.
+12. No ship is told to stop below its contract minimum or what's already aboard, or above its full
+    cargo.
 
 ## Other rules
 - Shares, blocked berths and cargo are all priced in tonnes of cargo, by weights that the planner
@@ -32,8 +40,11 @@ None.
   all along it. One tide curve serves the whole channel.
 - The search's memory isn't capped, so that up to 17 ready ships are searched in full on any tide at
   the default effort. That can take gigabytes, and README.md has to say what it can cost.
-- A request is one tide, so `opens` and `closes` are at most 25 hours apart. If they span two high
-  waters, those are shared out as one.
+- A request shares out one tide, so `opens` and `closes` are at most 25 hours apart, as each later
+  tide's are. If they span two high waters, those count as one.
+- A later tide's number is its place in the list, however long after this tide it comes. So a tide
+  that's left out of the list costs nothing to wait through.
+- If several later tides are at fault, the refusal names one of them. With over 60, that's the 61st.
 - No option turns off the limit of 30 minutes between the tide's readings.
 - The channel is taken to be free from `opens`. If another ship has just left, the planner sets
   `opens` a gap after it.
@@ -41,9 +52,11 @@ None.
 - Rounding favours safety: the tide is rounded down to a centimetre, a draft up to a centimetre, and
   cargo down to a tonne. `loaded_by` is rounded up to a minute, so the loader has to stop at `cargo`,
   and not at that time.
-- A ship that can't sail full on any tide waits until its cost of waiting covers the cargo forgone.
-  To send it, the planner lowers its `full_cargo` and `full_draft`, or raises the weights.
-- The plan doesn't say when a ship that stays should stop loading, since it knows only this tide.
+- With no later tides, a ship that can't sail full on any tide waits until its usual cost covers the
+  cargo forgone. To send it, the planner gives later tides, lowers its `full_cargo` and `full_draft`,
+  or raises the weights.
+- The plan says where a ship that stays should stop loading only if the request has later tides.
+- With later tides but no ships, the printed plan has no "Later tides", as it has no "Windows".
 - Of two orders that are worth the same, the one with more ships wins. Any other tie goes the same
   way each time for the same request. The best order's ships leave as early as its worth allows.
 - If the search is cut short, any opening that it left goes to the ship that adds most, and no other

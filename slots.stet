@@ -2,6 +2,7 @@
 pub module
 
 import ./src/channel
+import ./src/later_tides
 import ./src/plans
 import ./src/prospects
 import ./src/requests
@@ -36,6 +37,7 @@ pub type Reaches = channel.Reaches
 pub type Reach = channel.Reach
 pub type Tide = tide.Tide
 pub type Reading = tide.Reading
+pub type LaterTide = later_tides.LaterTide
 pub type Weights = requests.Weights
 pub type Exporter = shares.Exporter
 pub type Ship = ship.Ship
@@ -50,6 +52,7 @@ pub type Window = windows.Window
 
 // Why a request is refused.
 pub type Problem = requests.Problem
+pub type Fault = later_tides.Fault
 pub type TooMuchOwed = shares.TooMuchOwed
 
 // The quantities in their fields.

@@ -62,6 +62,7 @@ pub fn plan(request: Request, effort: Effort = search.default_effort) -> Plan {
   claim if fails { not request.has_good_names() or could_owe_too_much(request) }
 
   request.check_names()
+  _ = request.later_conditions()
   drafts = DraftTable(request.conditions)
   var ships = request.ships.map(vessel => prospects.assess(drafts, request.weights, vessel))
   ready = List.filled_by(ships.size, at => at).filter(at => ships[at].outcome is :passed_over(_))

@@ -1,5 +1,6 @@
 // All that the planner supplies for one high tide.
 import json { Json }
+import ./later_tides { Fault, LaterTide, most_tides }
 import ./shares { Exporter }
 import ./ship { Ship }
 import ./units { Tonnes }
@@ -18,12 +19,14 @@ pub data Request is Json {
   weights: Weights,
   exporters: List<Exporter>,
   ships: List<Ship>,
+  later_tides: List<LaterTide> = [],  // the high tides that follow, in order
 }
 
 pub type Problem =
   | repeated_exporter(Text)
   | repeated_ship(Text)
   | unknown_exporter(ship: Text, exporter: Text)
+  | bad_later_tide(number: Int, fault: Fault)  // The first later tide is number 1.
 
 pub Problem is Shown {
   fn text(self) -> Text {
@@ -31,6 +34,7 @@ pub Problem is Shown {
       :repeated_exporter(name) => "the exporter {name} is listed twice"
       :repeated_ship(name) => "the ship {name} is listed twice"
       :unknown_exporter(vessel, name) => "the ship {vessel} has an unknown exporter, {name}"
+      :bad_later_tide(number, fault) => "later tide {number}: {fault.reason}"
     }
   }
 }
@@ -69,4 +73,27 @@ internal fn Request.check_names(self) {
       fail Problem.unknown_exporter(vessel.name, vessel.exporter)
     }
   }
+}
+
+// Returns the conditions on each later tide, or fails if one of them breaks a rule. They have this
+// tide's channel and clock.
+internal fn Request.later_conditions(self) -> List<Conditions> {
+  if @later_tides.size > most_tides { fail Problem.bad_later_tide(most_tides + 1, :too_many) }
+
+  var found = List<Conditions>()
+  for at, later in @later_tides {
+    last_closes = if at == 0 { @conditions.closes } else { @later_tides[at - 1].closes }
+    if later.fault(@conditions.channel, last_closes) is some(fault) {
+      fail Problem.bad_later_tide(at + 1, fault)
+    }
+
+    found.push(Conditions {
+      opens: @conditions.opens.with_minute(later.opens.minute),
+      closes: later.closes,
+      channel: @conditions.channel,
+      tide: later.tide,
+    })
+  }
+
+  found
 }

@@ -1,5 +1,6 @@
 // A small port for the tests, with numbers that are easy to work out by hand.
 import ./channel { Channel, Reach }
+import ./later_tides { LaterTide }
 import ./requests { Weights }
 import ./ship { Loading, Ship }
 import ./tide { Reading, Tide }
@@ -60,6 +61,24 @@ pub fn open_from(opens: Minute, closes: Minute) -> Conditions {
     channel: one_reach(),
     tide: one_tide(),
   }
+}
+
+// The same tide, `number` times 745 minutes later, and lower by `drop` centimetres.
+pub fn later_tide(conditions: Conditions, number: Int, drop: Int) -> LaterTide {
+  delay = number * 745
+  LaterTide {
+    opens: conditions.opens.with_minute(conditions.opens.minute + delay),
+    closes: conditions.closes.with_minute(conditions.closes.minute + delay),
+    tide: conditions.tide.map(each => Reading {
+      time: each.time.with_minute(each.time.minute + delay),
+      height: Level.units(each.height.units - drop),
+    }),
+  }
+}
+
+// One later tide for each drop, in centimetres.
+pub fn lower_by(conditions: Conditions, drops: [Int]) -> List<LaterTide> {
+  List.filled_by(drops.size, at => later_tide(conditions, at + 1, drops[at]))
 }
 
 pub const usual_weights = Weights { waiting: 3000, blocked_berth: 2000, priority: 4000 }

@@ -21,6 +21,12 @@ fn report_error(exit_code: u8, message: Str) -> u8 {
   io.report(exit_code, "slots: {system.unquoted_line(message)}")
 }
 
+// A path in JSON counts from 0 and later tides count from 1, so this also gives the tide's number.
+fn explain(error: json.Error) -> Text {
+  at = error.path.strip_prefix("later_tides[")?.cut(']').0.to_int() else return "{error}"
+  "later tide {at + 1}: {error}"
+}
+
 fn main() -> u8 {
   options = cli.read<Options>("slots") catch e { return cli.report(e) }
   input = io.reader_or_stdin(options.file?.path()).read_all() catch e {
@@ -28,7 +34,7 @@ fn main() -> u8 {
   }
 
   // A misspelled field is refused, since skipping it would change the plan without a word.
-  request = json.decode_strict<Request>(input) catch e { return report_error(1, "{e}") }
+  request = json.decode_strict<Request>(input) catch e { return report_error(1, explain(e)) }
   plan = slots.plan(request, options.effort) catch e { return report_error(1, "{e}") }
   output = if options.json {
     json.pretty(json.encode(plan)) + "\n"

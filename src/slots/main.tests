@@ -1,5 +1,6 @@
 // These tests run the real main on a simulated machine.
 import server/scenarios { CommandResult, run_command, start_command }
+import ../samples { lower_by }
 
 const example: [u8] = embed "../../examples/morning.json"
 const example_plan: [u8] = embed "../../examples/morning.txt"
@@ -167,4 +168,88 @@ test "a search that's cut short says so" with scenarios {
   with_tool(() => {
     expect run_command("morning.json --effort 1").stdout.contains("The search was cut short.")
   })
+}
+
+// The example, with later tides that are lower by these many centimetres.
+fn looking_ahead(drops: [Int]) -> Request {
+  request = json.decode_strict<Request>(example) catch e { panic("the example is sound: {e}") }
+  Request { ..request, later_tides: lower_by(request.conditions, drops) }
+}
+
+fn expect_refusal(request: Str, message: Str) {
+  with_tool(() => {
+    expect run_command("", input: request)
+      == CommandResult { exit_code: 1, stderr: "slots: {message}\n" }
+  })
+}
+
+test "an empty list of later tides changes nothing" with scenarios {
+  request = example_text().replace(`"weights"`, `"later_tides": [], "weights"`)
+  with_tool(() => {
+    expect run_command("", input: request) == CommandResult { stdout: example_plan.utf8_lossy() }
+    expect run_command("--json", input: request) == run_command("morning.json --json")
+  })
+}
+
+test "a later tide with an hour between two readings is refused" with scenarios {
+  var request = looking_ahead([0, 0])
+  request.later_tides[1].tide.retain(reading => reading.height != 6.50)
+  expect_refusal(
+    json.encode(request),
+    "later tide 2: the tide's readings must be at most 30 minutes apart "
+      + "from opens until a ship that leaves at closes is out",
+  )
+}
+
+test "a later tide whose readings end too soon is refused" with scenarios {
+  var request = looking_ahead([0, 0])
+  request.later_tides[1].tide.truncate(21)
+  expect_refusal(
+    json.encode(request),
+    "later tide 2: the tide's readings must run from opens until a ship that leaves at closes is out",
+  )
+}
+
+test "a later tide may open a minute after this one closes, but no sooner" with scenarios {
+  var request = looking_ahead([])
+  noon = request.conditions.closes
+  request.later_tides.push(slots.LaterTide {
+    opens: noon.with_minute(noon.minute + 1),
+    closes: noon.with_minute(noon.minute + 30),
+    tide: request.conditions.tide,
+  })
+
+  if each(true, false) {
+    with_tool(() => {
+      expect run_command("", input: json.encode(request)).exit_code == 0
+    })
+  } else {
+    request.later_tides[0].opens = noon
+    expect_refusal(
+      json.encode(request),
+      "later tide 1: it must open after the tide before it closes",
+    )
+  }
+}
+
+test "sixty-one later tides are refused" with scenarios {
+  expect_refusal(
+    json.encode(looking_ahead(List.filled(61, 0))),
+    "later tide 61: a request may have at most 60 later tides",
+  )
+}
+
+test "a later tide that can't be read is named by its number too" with scenarios {
+  (wrong, message) = each(
+    ("2027-01-10T04:00+08:00", `tide": must be in order of time, with no time repeated`),
+    (
+      "2027-01-10T05:20",
+      `tide[1].time": must be a whole minute with its offset, such as 2027-01-09T06:30+08:00`,
+    ),
+  )
+
+  expect_refusal(
+    json.encode(looking_ahead([0, 0])).replace("2027-01-10T05:20+08:00", wrong),
+    `later tide 2: "later_tides[1].` + message,
+  )
 }

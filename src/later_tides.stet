@@ -1,0 +1,30 @@
+// A high tide that follows the one that's being shared out.
+import ./channel { Channel }
+import ./tide as tides { Tide }
+import ./units { Time }
+
+// It has no channel of its own, so the rules that it keeps are checked with the whole request.
+pub data LaterTide { opens: Time, closes: Time, tide: Tide }
+
+pub const most_tides = 60
+
+// The first four are the rules of `Conditions`, in the same words.
+pub table Fault | reason: Str {
+  backward      | "closes is before opens"
+  too_long      | "opens and closes are over 25 hours apart, so they aren't on one tide"
+  uncovered     | "the tide's readings must run from opens until a ship that leaves at closes is out"
+  too_sparse    | "the tide's readings must be at most 30 minutes apart from opens until a ship that leaves at closes is out"
+  too_early     | "it must open after the tide before it closes"
+  too_many      | "a request may have at most 60 later tides"
+}
+
+// Returns a rule that this tide breaks, if it follows one that closes at `last_closes`.
+internal fn LaterTide.fault(self, channel: Channel, last_closes: Time) -> Fault? {
+  (opens, closes) = (@opens.minute, @closes.minute)
+  last_out = closes + channel.passage_minutes()
+  if closes < opens { return :backward }
+  if closes - opens > units.longest_tide { return :too_long }
+  if not tides.covers(@tide, opens, last_out) { return :uncovered }
+  if not tides.has_close_readings(@tide, opens, last_out) { return :too_sparse }
+  if opens <= last_closes.minute { :too_early } else { none }
+}

@@ -103,6 +103,6 @@ fn reason_to_stay(drafts: DraftTable, weights: Weights, vessel: Ship) -> Outcome
 pub fn worth(weights: Weights, vessel: Ship, cargo: Tonnes) -> Worth? {
   claim (result is not none) == weights.is_worth_sailing(vessel, cargo)
 
-  gain = weights.cost_of_waiting(vessel) - (vessel.full_cargo - cargo)
+  gain = weights.usual_cost(vessel) - (vessel.full_cargo - cargo)
   if gain >= 0 { gain } else { none }
 }

@@ -44,9 +44,8 @@ internal spec fn Weights.is_worth_sailing(self, vessel: Ship, cargo: Int) -> Boo
   vessel.full_cargo - cargo <= @waiting + @blocked_berth * vessel.ships_waiting
 }
 
-// Returns what it costs to keep this ship for a later tide, which is also the most cargo that it
-// will leave behind to sail on this one.
-internal fn Weights.cost_of_waiting(self, vessel: Ship) -> Int {
+// Returns what it costs to keep this ship at its berth for one more tide.
+internal fn Weights.usual_cost(self, vessel: Ship) -> Int {
   @waiting + @blocked_berth * vessel.ships_waiting
 }
 

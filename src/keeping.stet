@@ -1,5 +1,5 @@
 // What it costs to keep a ship for a later tide, and how it would sail then.
-import ./requests { Weights }
+import ./requests { Request }
 import ./sailings { Sailing }
 import ./ship { Ship }
 import ./windows { DraftTable }
@@ -10,8 +10,8 @@ pub data Keeping {
 }
 
 // Finds the ship's cheapest later sailing. `later` has a table for each later tide, in order.
-pub fn cheapest(later: [DraftTable], weights: Weights, vessel: Ship) -> Keeping {
-  usual_cost = weights.usual_cost(vessel)
+pub fn cheapest(request: Request, later: [DraftTable], vessel: Ship) -> Keeping {
+  usual_cost = request.weights.usual_cost(vessel)
   if later.is_empty() { return Keeping { cost: usual_cost, sailing: none } }
 
   // Until a tide can take it, the ship is priced as leaving at its lightest after the last one.

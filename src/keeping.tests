@@ -1,4 +1,4 @@
-import ./requests { Request }
+import ./requests { Weights }
 import ./samples { loaded_ship, loading_ship, lower_by, open_from, usual_weights }
 
 // The cost of keeping, and the later sailing's minute and cargo. At the top of the sample tide, at
@@ -7,7 +7,7 @@ fn kept(vessel: Ship, drops: [Int], weights: Weights = usual_weights) -> (Int, (
   conditions = open_from(0, 600)
   later_tides = lower_by(conditions, drops)
   request = Request { conditions, weights, exporters: [], ships: [], later_tides }
-  best = cheapest(request.later_conditions().map(each => DraftTable(each)), weights, vessel)
+  best = cheapest(request, request.later_conditions().map(each => DraftTable(each)), vessel)
   (best.cost, best.sailing.map(sailing => (Int(sailing.departs.minute), Int(sailing.cargo))))
 }
 

@@ -1,10 +1,25 @@
 // A high tide that follows the one that's being shared out.
 import ./channel { Channel }
+import ./ship { Ship }
 import ./tide as tides { Tide }
 import ./units { Time }
 
 // It has no channel of its own, so the rules that it keeps are checked with the whole request.
 pub data LaterTide { opens: Time, closes: Time, tide: Tide }
+
+// Whether the ship could leave at this minute with this cargo, if it had the channel to itself.
+internal spec fn LaterTide.can_sail(
+  self,
+  channel: Channel,
+  vessel: Ship,
+  cargo: Int,
+  minute: Int,
+) -> Bool {
+  @opens.minute <= minute <= @closes.minute
+    and cargo >= vessel.minimum_cargo
+    and vessel.can_load(cargo, minute)
+    and channel.is_clear(@tide, minute, vessel.draft_in_cm(cargo))
+}
 
 pub const most_tides = 60
 

@@ -3,12 +3,14 @@
 import random
 import ./channel { Channel, Reach }
 import ./exhaustive
+import ./later_tides { LaterTide }
 import ./plans { Plan }
 import ./requests { Request, Weights }
 import ./samples { reading }
 import ./search
 import ./shares { Exporter, Owed, Share }
 import ./ship { Immersion, Loading, Ship }
+import ./tide { Tide }
 import ./units { Depth, Level, Time }
 import ./windows { Conditions, Window }
 
@@ -54,6 +56,36 @@ fn crowded_port(seed: Int) -> Request {
   request
 }
 
+// The same port with 1 to 3 later tides, which mostly fall. Its loaders are slowed, so that some
+// ships are still loading by then.
+fn looking_ahead(take request: Request, seed: Int) -> Request {
+  var rng = random.new(u64(seed) + 1_000_000), closes = Int(request.conditions.closes.minute)
+  for number in 1..=1 + rng.below(3) {
+    opens = closes + 1 + rng.below(3)
+    closes = opens + rng.below(6)
+    request.later_tides.push(LaterTide {
+      opens: Time { minute: opens, offset: 60 },
+      closes: Time { minute: closes },
+      tide: [0, 3, 6, 9].map(
+        after => reading(opens + after, Level.units(rng.below(9) - 1 - number))
+      ),
+    })
+  }
+
+  for edit vessel in request.ships {
+    if rng.below(3) == 0 { vessel.loading.tonnes_per_hour /= 10 }
+  }
+
+  request
+}
+
+// Each port as it is, and then each with later tides.
+fn both_ways(seeds: [Int], port: fn(Int) -> Request) -> List<Request> {
+  seeds.map(seed => port(seed)) + seeds.map(seed => looking_ahead(port(seed), seed))
+}
+
+fn small_ports() -> List<Request> { both_ways(from_to(0, port_count - 1), small_port) }
+
 fn small_exporter(edit rng: random.Rng, number: Int) -> Exporter {
   Exporter {
     name: "exporter {number}",
@@ -81,8 +113,7 @@ fn small_ship(edit rng: random.Rng, number: Int, exporter_count: Int) -> Ship {
 }
 
 // Whether the tide is at least `needed` centimetres high at this many quarter minutes.
-fn has_tide(request: Request, quarter: Int, needed: Int) -> Bool {
-  tide = request.conditions.tide
+fn has_tide(tide: Tide, quarter: Int, needed: Int) -> Bool {
   for at in 1..tide.size {
     (from, to) = (tide[at - 1].time.minute * 4, tide[at].time.minute * 4)
     if from <= quarter <= to {
@@ -110,12 +141,16 @@ fn is_loaded(vessel: Ship, minute: Int, cargo: Int) -> Bool {
 }
 
 fn can_sail(request: Request, vessel: Ship, minute: Int, cargo: Int) -> Bool {
+  can_sail_on(request.conditions.tide, request, vessel, minute, cargo)
+}
+
+fn can_sail_on(tide: Tide, request: Request, vessel: Ship, minute: Int, cargo: Int) -> Bool {
   if not is_loaded(vessel, minute, cargo) { return false }
   needed = draft_of(vessel, cargo) + request.conditions.channel.clearance.units
   var quarter = minute * 4
   for reach in request.conditions.channel.reaches {
     for step in 0..=reach.minutes * 4 {
-      if not has_tide(request, quarter + step, needed - reach.depth.units) { return false }
+      if not has_tide(tide, quarter + step, needed - reach.depth.units) { return false }
     }
 
     quarter += reach.minutes * 4
@@ -128,10 +163,45 @@ fn from_to(first: Int, last: Int) -> List<Int> {
   List.filled_by(last - first + 1, at => first + at)
 }
 
+fn usual_cost(request: Request, vessel: Ship) -> Int {
+  request.weights.waiting + request.weights.blocked_berth * vessel.ships_waiting
+}
+
+fn lightest(vessel: Ship) -> Int { max(vessel.minimum_cargo, vessel.loading.tonnes) }
+
+data LaterSailing { price: Int, number: Int, minute: Int, cargo: Int }
+
+// The fullest and then earliest sailing on each later tide that can take the ship.
+fn later_sailings(request: Request, vessel: Ship) -> List<LaterSailing> {
+  from_to(1, request.later_tides.size).filter_map(number => {
+    later = request.later_tides[number - 1]
+    for cargo in reverse 85..=100 {
+      for minute in later.opens.minute..=later.closes.minute {
+        if can_sail_on(later.tide, request, vessel, minute, cargo) {
+          price = usual_cost(request, vessel) * number + vessel.full_cargo - cargo
+          return LaterSailing { price, number, minute, cargo }
+        }
+      }
+    }
+
+    none
+  })
+}
+
+fn later_sailing(request: Request, vessel: Ship) -> LaterSailing? {
+  later_sailings(request, vessel).sorted_by(each => (each.price, each.number)).first()
+}
+
+fn cost_of_keeping(request: Request, vessel: Ship) -> Int {
+  if request.later_tides.is_empty() { return usual_cost(request, vessel) }
+  if later_sailing(request, vessel) is some(later) { return later.price }
+  usual_cost(request, vessel) * (request.later_tides.size + 1)
+    + vessel.full_cargo
+    - lightest(vessel)
+}
+
 fn gain(request: Request, vessel: Ship, cargo: Int) -> Int {
-  request.weights.waiting
-    + request.weights.blocked_berth * vessel.ships_waiting
-    - (vessel.full_cargo - cargo)
+  cost_of_keeping(request, vessel) - (vessel.full_cargo - cargo)
 }
 
 // One way in which a ship would be willing to sail.
@@ -255,8 +325,7 @@ fn planned(request: Request, plan: Plan) -> List<Choice> {
 }
 
 test "the plan is the schedule that's worth most, and settles the priority" {
-  for seed in 0..port_count {
-    request = small_port(seed)
+  for request in small_ports() {
     (plan, all) = (plans.plan(request), choices(request))
     (schedule, possible) = (planned(request, plan), schedules(request, all, []))
     expect plan.is_best and possible.has(schedule)
@@ -295,8 +364,7 @@ fn possible_sets(request: Request, all: [Choice]) -> List<(List<Int>, Int)> {
 test "a crowded port's plan is the best unless it says otherwise, and settles the priority" {
   // At an effort of 500, this port's order is searched in full, but its room is counted too low.
   miscounted = 3865
-  for seed in from_to(0, 199) + [miscounted] {
-    request = crowded_port(seed)
+  for request in both_ways(from_to(0, 199) + [miscounted], crowded_port) {
     all = choices(request)
     possible = possible_sets(request, all)
     worths = priority_worths(request, all, possible.map(set => set.0.size).max() else 0)
@@ -315,8 +383,7 @@ test "a crowded port's plan is the best unless it says otherwise, and settles th
 }
 
 test "with any effort, no ship stays if the channel is free when it's willing to go" {
-  ports = from_to(0, port_count - 1).map(small_port) + from_to(0, 299).map(crowded_port)
-  for request in ports {
+  for request in small_ports() + both_ways(from_to(0, 299), crowded_port) {
     (all, gap) = (choices(request), request.conditions.channel.gap_minutes)
     for effort in [1, 500] {
       schedule = planned(request, plans.plan(request, effort))
@@ -333,8 +400,7 @@ fn minutes_in(found: [Window]) -> List<Int> {
 }
 
 test "each ship has the windows and the reason for staying that trying everything gives" {
-  for seed in 0..port_count {
-    request = small_port(seed)
+  for request in small_ports() {
     (plan, all) = (plans.plan(request), choices(request))
     for at, vessel in request.ships {
       entry = plan.ships[at]

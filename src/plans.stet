@@ -2,6 +2,7 @@
 part promises, proofs/plans
 
 import json { Json }
+import ./keeping { Keeping }
 import ./prospects { Outcome, ShipPlan }
 import ./requests { Request }
 import ./sailings { Sailing }
@@ -39,9 +40,8 @@ pub fn plan(request: Request, effort: Effort = search.default_effort) -> Plan {
 
   // A tide isn't wasted: if a ship is ready and a departure is allowed, at least one ship sails.
   claim if succeeds and request.max_departures != 0 {
-    result.sailing_order.is_empty() == every vessel in request.ships {
-      not prospects.is_ready(request.conditions, request.weights, vessel)
-    }
+    result.sailing_order.is_empty()
+      == every vessel in request.ships { not prospects.is_ready(request, vessel) }
   }
 
   // Nor is a departure: below the limit, no ship stays if the channel is free when it could go.
@@ -62,12 +62,14 @@ pub fn plan(request: Request, effort: Effort = search.default_effort) -> Plan {
   claim if fails { not request.has_good_names() or could_owe_too_much(request) }
 
   request.check_names()
-  _ = request.later_conditions()
+  later = request.later_conditions().map(conditions => DraftTable(conditions))
+  kept = request.ships.map(vessel => keeping.cheapest(request, later, vessel))
   drafts = DraftTable(request.conditions)
-  var ships = request.ships.map(vessel => prospects.assess(drafts, request.weights, vessel))
+  var ships =
+    List.filled_by(kept.size, at => prospects.assess(request, drafts, request.ships[at], kept[at]))
   ready = List.filled_by(ships.size, at => at).filter(at => ships[at].outcome is :passed_over(_))
 
-  solution = award_departures(request, drafts, ready, effort)
+  solution = award_departures(request, drafts, kept, ready, effort)
   (sailing_order, cargo_forgone) = send_off(request, drafts, ready, solution.awards, edit ships)
   exporters = settle(request, ships)
   Plan { sailing_order, cargo_forgone, is_best: solution.is_best, ships, exporters }
@@ -84,7 +86,7 @@ fn send_off(
   proved require drafts.conditions == request.conditions, ships.all_distinct(entry => entry.name)
   proved require ready.all_distinct(at => at), can_grant(request, ready, awards)
   proved require every at, vessel in request.ships {
-    if prospects.is_ready(request.conditions, request.weights, vessel) { ready.has(at) }
+    if prospects.is_ready(request, vessel) { ready.has(at) }
   }
 
   proved require accounts_for_ships(request, ships),
@@ -131,7 +133,7 @@ fn sailing_for(request: Request, drafts: DraftTable, vessel: Ship, award: Award)
   proved require is_willing(request, vessel, request.conditions.opens.minute + award.minute)
   claim result.departs.minute == request.conditions.opens.minute + award.minute
   claim Outcome.sails(result).is_sound(request.conditions, vessel)
-  claim Outcome.sails(result).is_justified(request.conditions, request.weights, vessel)
+  claim Outcome.sails(result).is_justified(request, vessel)
 
   sailing = sailings.at_minute(drafts, vessel, request.conditions.opens.minute + award.minute)
   prove sailing is not none  // so that no claim on the plan rests on this panic
@@ -143,10 +145,15 @@ fn sailing_for(request: Request, drafts: DraftTable, vessel: Ship, award: Award)
 fn award_departures(
   request: Request,
   drafts: DraftTable,
+  kept: [Keeping],
   ready: [Int],
   effort: Effort,
 ) -> Solution {
-  proved require drafts.conditions == request.conditions
+  proved require drafts.conditions == request.conditions, kept.size == request.ships.size
+  proved require every at, vessel in request.ships {
+    request.is_cost_of_keeping(vessel, kept[at].cost)
+  }
+
   claim can_grant(request, ready, result.awards)
   claim if request.max_departures is some(limit) { result.awards.size <= limit }
   claim request.max_departures == result.awards.size or fills_channel(request, ready, result.awards)
@@ -157,7 +164,7 @@ fn award_departures(
       and last search.solve returned Solution { is_best: true, .. }
   }
 
-  bids = ready.map(at => bid_for(request, drafts, request.ships[at]))
+  bids = ready.map(at => bid_for(request, drafts, request.ships[at], kept[at].cost))
   fleets = List.filled_by(request.exporters.size, at => Size(bids.count(bid => bid.exporter == at)))
   unshared = Contest {
     bids,
@@ -179,8 +186,9 @@ fn award_departures(
   Solution { awards: best.awards, is_best: best.is_best and room.is_best }
 }
 
-fn bid_for(request: Request, drafts: DraftTable, vessel: Ship) -> Bid {
+fn bid_for(request: Request, drafts: DraftTable, vessel: Ship, cost_of_keeping: Int) -> Bid {
   proved require drafts.conditions == request.conditions
+  proved require request.is_cost_of_keeping(vessel, cost_of_keeping)
   claim every minute: Int {
     (result.worths.get(minute) is some(some(_)))
       == is_willing(request, vessel, request.conditions.opens.minute + minute)
@@ -190,7 +198,7 @@ fn bid_for(request: Request, drafts: DraftTable, vessel: Ship) -> Bid {
     exporter: request.exporters.find_where(exporter => exporter.name == vessel.exporter)
       else panic("the names were checked"),
     worths: drafts.cargoes(vessel)
-      .map(cargo => prospects.worth(request.weights, vessel, try cargo)),
+      .map(cargo => prospects.worth(vessel, try cargo, cost_of_keeping)),
   }
 }
 

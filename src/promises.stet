@@ -7,7 +7,7 @@ pub spec fn accounts_for_ships(request: Request, ships: [ShipPlan]) -> Bool {
   ships.size == request.ships.size and every at, vessel in request.ships {
     ships[at].describes(request.conditions, vessel)
       and ships[at].outcome.is_sound(request.conditions, vessel)
-      and ships[at].outcome.is_justified(request.conditions, request.weights, vessel)
+      and ships[at].outcome.is_justified(request, vessel)
   }
 }
 
@@ -32,8 +32,7 @@ pub spec fn only_passed_over_earn(
 // How many of this exporter's ships are ready, going by the request alone.
 spec fn ready_count(request: Request, exporter: Exporter) -> Int {
   request.ships.count(vessel => {
-    vessel.exporter == exporter.name
-      and prospects.is_ready(request.conditions, request.weights, vessel)
+    vessel.exporter == exporter.name and prospects.is_ready(request, vessel)
   })
 }
 
@@ -92,8 +91,7 @@ pub spec fn leaves_no_opening(request: Request, ships: [ShipPlan]) -> Bool {
 
 spec fn is_willing(request: Request, vessel: Ship, minute: Int) -> Bool {
   any cargo: Tonnes {
-    request.conditions.can_sail(vessel, cargo, minute)
-      and request.weights.is_worth_sailing(vessel, cargo)
+    request.conditions.can_sail(vessel, cargo, minute) and request.is_worth_sailing(vessel, cargo)
   }
 }
 

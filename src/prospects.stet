@@ -1,5 +1,6 @@
 // What each ship could do with the channel to itself, which decides whether it's ready.
-import ./requests { Weights }
+import ./keeping { Keeping }
+import ./requests { Request }
 import ./sailings { Sailing }
 import ./search { Worth }
 import ./ship { Ship }
@@ -34,30 +35,26 @@ internal spec fn Outcome.is_sound(self, conditions: Conditions, vessel: Ship) ->
 }
 
 // Whether the ship could sail on this tide with the channel to itself, at a load that's worth it.
-pub spec fn is_ready(conditions: Conditions, weights: Weights, vessel: Ship) -> Bool {
+pub spec fn is_ready(request: Request, vessel: Ship) -> Bool {
   any minute: Int {
     any cargo: Tonnes {
-      conditions.can_sail(vessel, cargo, minute) and weights.is_worth_sailing(vessel, cargo)
+      request.conditions.can_sail(vessel, cargo, minute) and request.is_worth_sailing(vessel, cargo)
     }
   }
 }
 
 // Whether this outcome is true of the ship. Just the ships that are ready sail or are passed over.
-internal spec fn Outcome.is_justified(
-  self,
-  conditions: Conditions,
-  weights: Weights,
-  vessel: Ship,
-) -> Bool {
+internal spec fn Outcome.is_justified(self, request: Request, vessel: Ship) -> Bool {
   opaque
+  conditions = request.conditions
   loads_in_time = vessel.can_load(vessel.lightest_cargo(), conditions.closes.minute)
-  (self is :sails(_) | :passed_over(_)) == is_ready(conditions, weights, vessel) and match self {
-    :sails(sailing) => weights.is_worth_sailing(vessel, sailing.cargo)
+  (self is :sails(_) | :passed_over(_)) == is_ready(request, vessel) and match self {
+    :sails(sailing) => request.is_worth_sailing(vessel, sailing.cargo)
     :passed_over(sailing) => {
-      sailing.is_fullest(conditions, vessel) and weights.is_worth_sailing(vessel, sailing.cargo)
+      sailing.is_fullest(conditions, vessel) and request.is_worth_sailing(vessel, sailing.cargo)
     }
     :waits_for_cargo(sailing) => {
-      sailing.is_fullest(conditions, vessel) and not weights.is_worth_sailing(vessel, sailing.cargo)
+      sailing.is_fullest(conditions, vessel) and not request.is_worth_sailing(vessel, sailing.cargo)
     }
     :not_loaded => not loads_in_time
     :too_deep => loads_in_time and every minute: Int {
@@ -76,10 +73,12 @@ internal spec fn ShipPlan.describes(self, conditions: Conditions, vessel: Ship) 
 }
 
 // Returns the ship's windows, and what becomes of it if it's given no departure.
-pub fn assess(drafts: DraftTable, weights: Weights, vessel: Ship) -> ShipPlan {
+pub fn assess(request: Request, drafts: DraftTable, vessel: Ship, kept: Keeping) -> ShipPlan {
+  proved require drafts.conditions == request.conditions,
+    request.is_cost_of_keeping(vessel, kept.cost)
   claim result.describes(drafts.conditions, vessel)
   claim result.outcome is not :sails(_) and result.outcome.is_sound(drafts.conditions, vessel)
-  claim result.outcome.is_justified(drafts.conditions, weights, vessel)
+  claim result.outcome.is_justified(request, vessel)
 
   ShipPlan {
     name: vessel.name,
@@ -87,22 +86,22 @@ pub fn assess(drafts: DraftTable, weights: Weights, vessel: Ship) -> ShipPlan {
     full_windows: drafts.windows(vessel, vessel.full_cargo),
     lightest_cargo: vessel.lightest_cargo(),
     lightest_windows: drafts.windows(vessel, vessel.lightest_cargo()),
-    outcome: reason_to_stay(drafts, weights, vessel),
+    outcome: reason_to_stay(drafts, vessel, kept.cost),
   }
 }
 
-fn reason_to_stay(drafts: DraftTable, weights: Weights, vessel: Ship) -> Outcome {
+fn reason_to_stay(drafts: DraftTable, vessel: Ship, cost_of_keeping: Int) -> Outcome {
   if vessel.most_loaded(drafts.conditions.closes.minute) is none { return :not_loaded }
   sailing = sailings.fullest(drafts, vessel) else return :too_deep
-  is_worth_it = worth(weights, vessel, sailing.cargo) is not none
+  is_worth_it = worth(vessel, sailing.cargo, cost_of_keeping) is not none
   if is_worth_it { :passed_over(sailing) } else { :waits_for_cargo(sailing) }
 }
 
 // Returns the tonnes that are gained by sailing now with this cargo, or none if waiting is better.
 // Priority has no part in it, so an exporter's claim never pushes its own ship out too light.
-pub fn worth(weights: Weights, vessel: Ship, cargo: Tonnes) -> Worth? {
-  claim (result is not none) == weights.is_worth_sailing(vessel, cargo)
+pub fn worth(vessel: Ship, cargo: Tonnes, cost_of_keeping: Int) -> Worth? {
+  claim (result is not none) == (vessel.full_cargo - cargo <= cost_of_keeping)
 
-  gain = weights.usual_cost(vessel) - (vessel.full_cargo - cargo)
+  gain = cost_of_keeping - (vessel.full_cargo - cargo)
   if gain >= 0 { gain } else { none }
 }

@@ -1,7 +1,19 @@
 import ./samples { loaded_ship, loading_ship, open_from, usual_weights }
 
 fn outcome(vessel: Ship) -> Outcome {
-  assess(DraftTable(open_from(0, 400)), usual_weights, vessel).outcome
+  request = Request {
+    conditions: open_from(0, 400),
+    weights: usual_weights,
+    exporters: [],
+    ships: [],
+  }
+
+  assess(
+    request,
+    DraftTable(request.conditions),
+    vessel,
+    keeping.cheapest(request, [], vessel),
+  ).outcome
 }
 
 test "a ship is ready if it needn't leave more behind than waiting costs" {

@@ -40,8 +40,39 @@ pub Problem is Shown {
 }
 
 // Whether sailing with this cargo leaves no more behind than it would cost to keep the ship.
-internal spec fn Weights.is_worth_sailing(self, vessel: Ship, cargo: Int) -> Bool {
-  vessel.full_cargo - cargo <= @waiting + @blocked_berth * vessel.ships_waiting
+internal spec fn Request.is_worth_sailing(self, vessel: Ship, cargo: Int) -> Bool {
+  @keeping_costs_at_least(vessel, vessel.full_cargo - cargo)
+}
+
+// Whether every way to keep the ship costs this much or more. It could make any sailing on any
+// later tide, or leave at its lightest on the tide after the last.
+internal spec fn Request.keeping_costs_at_least(self, vessel: Ship, tonnes: Int) -> Bool {
+  opaque
+  if @later_tides.is_empty() {
+    return tonnes <= @weights.price(vessel, 1, vessel.full_cargo)
+  }
+
+  lightest = max(vessel.minimum_cargo, vessel.loading.tonnes)
+  tonnes <= @weights.price(vessel, @later_tides.size + 1, lightest)
+    and every at, later in @later_tides {
+      every minute: Int {
+        every cargo: Tonnes {
+          if later.can_sail(@conditions.channel, vessel, cargo, minute) {
+            tonnes <= @weights.price(vessel, at + 1, cargo)
+          }
+        }
+      }
+    }
+}
+
+// Whether this is the cost of the cheapest way to keep the ship.
+internal spec fn Request.is_cost_of_keeping(self, vessel: Ship, cost: Int) -> Bool {
+  every tonnes: Int { @keeping_costs_at_least(vessel, tonnes) == (tonnes <= cost) }
+}
+
+// The price of leaving with this cargo on the later tide that has this number.
+internal spec fn Weights.price(self, vessel: Ship, number: Int, cargo: Int) -> Int {
+  (@waiting + @blocked_berth * vessel.ships_waiting) * number + vessel.full_cargo - cargo
 }
 
 // Returns what it costs to keep this ship at its berth for one more tide.

@@ -441,3 +441,30 @@ test "the small ports often have each thing that can happen" {
 
   expect seen.size == 6 and seen.all((_, count) => count >= 200)
 }
+
+test "each ship has the cost of keeping and the later sailing that trying everything gives" {
+  var seen = Map<Text, Int>()
+  for request in small_ports() {
+    for at, entry in plans.plan(request).ships {
+      (vessel, looks_ahead) = (request.ships[at], not request.later_tides.is_empty())
+      expect entry.cost_of_keeping
+        == if looks_ahead { cost_of_keeping(request, vessel) } else { none }
+      if not looks_ahead or entry.outcome is :sails(_) {
+        expect entry.later_sailing is none and entry.stop_loading_at is none
+      } else if later_sailing(request, vessel) is some(later) {
+        sailing = entry.later_sailing else panic("a later sailing was missed")
+        expect sailing.departs == Time { minute: later.minute } and sailing.cargo == later.cargo
+        expect entry.stop_loading_at == sailing.cargo
+        seen.increment("tide {later.number}")
+        if later_sailings(request, vessel).count(each => each.price == later.price) > 1 {
+          seen.increment("a tie")
+        }
+      } else {
+        expect entry.later_sailing is none and entry.stop_loading_at == lightest(vessel)
+        seen.increment("no later sailing")
+      }
+    }
+  }
+
+  expect seen.size == 5 and seen.all((_, count) => count >= 30)
+}

@@ -117,6 +117,8 @@ fn send_off(
     at = ready[award.bid]
     sailing = sailing_for(request, drafts, request.ships[at], award)
     ships[at].outcome = :sails(sailing)
+    ships[at].later_sailing = none
+    ships[at].stop_loading_at = none
     sailing_order.push(ships[at].name)
     cargo_forgone += sailing.forgone
   }

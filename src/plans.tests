@@ -2,6 +2,7 @@ import time
 import ./samples { loaded_ship, loading_ship, open_from, reading, usual_weights }
 import ./units
 import ./channel
+import ./later_tides
 import ./slots/report
 
 // With the sample port, a full ship of this draft can leave from minute 260 to 280, which has room
@@ -124,6 +125,7 @@ test "numbers from the ends of their ranges are planned without a panic" (
   clearance: units.Depth,
   gap_minutes: units.PositiveMinutes,
   offset: time.Offset,
+  later_heights: List<units.Level>,
 ) {
   var request = Request { ..request_for([]), weights }
   request.exporters = [Exporter { ..exporters.0, name: "0" }, Exporter { ..exporters.1, name: "1" }]
@@ -139,6 +141,13 @@ test "numbers from the ends of their ranges are planned without a panic" (
     tide: [reading(-1_000_000_000, heights.0)]
       + [0, 30, 60].map(minute => reading(minute, heights.1))
       + [69, 4_000_000_000].map(minute => reading(minute, heights.0)),
+  }
+
+  // The later tides are as far off as the clock allows, which is the longest that a ship can load.
+  for at, height in later_heights.first_items(60) {
+    opens = units.Time { minute: 4_222_840_000 + at * 100 }
+    tide = [0, 10].map(after => reading(opens.minute + after, height))
+    request.later_tides.push(later_tides.LaterTide { opens, closes: opens, tide })
   }
 
   proposal = plan(request) catch shares.TooMuchOwed(_) { return }

@@ -21,6 +21,10 @@ pub data ShipPlan {
   lightest_cargo: Tonnes,
   lightest_windows: List<Window>,
   outcome: Outcome,
+  // These three are none unless the request has later tides.
+  cost_of_keeping: Int? = none,  // in tonnes
+  later_sailing: Sailing? = none,  // if it stays, and a later tide can take it. It isn't a booking.
+  stop_loading_at: Tonnes? = none,  // if it stays
 }
 
 // Whether the sailing in this outcome, if it has one, is one that the ship could make.
@@ -80,6 +84,7 @@ pub fn assess(request: Request, drafts: DraftTable, vessel: Ship, kept: Keeping)
   claim result.outcome is not :sails(_) and result.outcome.is_sound(drafts.conditions, vessel)
   claim result.outcome.is_justified(request, vessel)
 
+  looks_ahead = not request.later_tides.is_empty()
   ShipPlan {
     name: vessel.name,
     exporter: vessel.exporter,
@@ -87,6 +92,13 @@ pub fn assess(request: Request, drafts: DraftTable, vessel: Ship, kept: Keeping)
     lightest_cargo: vessel.lightest_cargo(),
     lightest_windows: drafts.windows(vessel, vessel.lightest_cargo()),
     outcome: reason_to_stay(drafts, vessel, kept.cost),
+    cost_of_keeping: if looks_ahead { kept.cost } else { none },
+    later_sailing: kept.sailing,
+    stop_loading_at: if looks_ahead {
+      kept.sailing?.cargo else vessel.lightest_cargo()
+    } else {
+      none
+    },
   }
 }
 

@@ -26,6 +26,10 @@ expect_text() {
 expect_exit 0 "$PROGRAM" "$example"
 diff "${example%.json}.txt" out
 
+falling="$(dirname "$example")/falling"
+expect_exit 0 "$PROGRAM" "$falling.json"
+diff "$falling.txt" out
+
 expect_exit 0 "$PROGRAM" --json "$example"
 expect_text out '"cargo_forgone": 610'
 

@@ -4,6 +4,8 @@ import ../samples { lower_by }
 
 const example: [u8] = embed "../../examples/morning.json"
 const example_plan: [u8] = embed "../../examples/morning.txt"
+const falling: [u8] = embed "../../examples/falling.json"
+const falling_plan: [u8] = embed "../../examples/falling.txt"
 
 fn example_text() -> Text { example.utf8_lossy() }
 
@@ -180,6 +182,14 @@ fn expect_refusal(request: Str, message: Str) {
   with_tool(() => {
     expect run_command("", input: request)
       == CommandResult { exit_code: 1, stderr: "slots: {message}\n" }
+  })
+}
+
+test "the example with falling tides prints its plan" with scenarios {
+  expect json.decode_strict<Request>(falling) == looking_ahead([35, 70])
+  with_tool(() => {
+    expect run_command("", input: falling.utf8_lossy())
+      == CommandResult { stdout: falling_plan.utf8_lossy() }
   })
 }
 

@@ -1,5 +1,5 @@
 // A plan as text, for a person to read.
-import slots { Outcome, Plan, Time, Window }
+import slots { Outcome, Plan, Sailing, Time, Window }
 import unicode
 
 // Times are on the clock of `opens`, and have their date only if it's another day.
@@ -10,6 +10,10 @@ pub fn text(plan: Plan, opens: Time) -> Text {
   }
 
   if plan.sailing_order.size < plan.ships.size { sections.push("Staying\n{staying(plan)}") }
+  if plan.ships.any(entry => entry.cost_of_keeping is not none) {
+    sections.push("Later tides\n{later_table(plan, opens)}")
+  }
+
   if not plan.ships.is_empty() { sections.push("Windows\n{window_table(plan, opens)}") }
   if not plan.exporters.is_empty() { sections.push("Priority for later tides\n{priority(plan)}") }
   sections.join("\n")
@@ -60,6 +64,27 @@ fn reason_to_stay(outcome: Outcome) -> Text? {
     :not_loaded => "not loaded in time"
     :too_deep => "too deep for the water once it's loaded"
   }
+}
+
+fn later_table(plan: Plan, opens: Time) -> Text {
+  var rows: List<List<Text>> = [["ship", "cost of keeping", "stop loading at", "later sailing"]]
+  for entry in plan.ships {
+    cost = entry.cost_of_keeping else panic("if one ship has a cost of keeping, they all do")
+    var row: List<Text> = [entry.name, tonnes(cost)]
+    if entry.stop_loading_at is some(stop) {
+      row += [tonnes(stop), later_sailing(entry.later_sailing, opens)]
+    }
+
+    rows.push(row)
+  }
+
+  unicode.format_table(rows, [:left, :right, :right])
+}
+
+fn later_sailing(found: Sailing?, opens: Time) -> Text {
+  sailing = found else return "no later tide can take it"
+  (aboard, departs) = (clock(sailing.loaded_by, opens), clock(sailing.departs, opens))
+  "aboard by {aboard}, departs {departs}, {tonnes(sailing.forgone)} forgone"
 }
 
 fn window_table(plan: Plan, opens: Time) -> Text {

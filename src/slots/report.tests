@@ -1,5 +1,5 @@
 import slots { Conditions, Exporter, Request }
-import ../samples { double_peak, loaded_ship, loading_ship, open_from, usual_weights }
+import ../samples { double_peak, loaded_ship, loading_ship, lower_by, open_from, usual_weights }
 
 test "a tide on which nothing sails says why, and dates the times after midnight" {
   var conditions = open_from(0, 600)
@@ -59,4 +59,28 @@ test "times given on other clocks are printed on that of opens, with each of a s
     x                   0.000
 
     """
+}
+
+test "later tides give every ship's cost, and tell each one that stays where to stop" {
+  conditions = open_from(0, 600)
+  plan = slots.plan(Request {
+    conditions,
+    weights: usual_weights,
+    exporters: [Exporter { name: "x", share: 1 }],
+    ships: [
+      loaded_ship("a", "x", 18.00),
+      loading_ship("b", "x", 17.80, 0),
+      loaded_ship("c", "x", 17.00),
+    ],
+    later_tides: lower_by(conditions, [50, 0]),
+  })
+
+  expect text(plan, conditions.opens).contains("""
+    Later tides
+    ship  cost of keeping  stop loading at  later sailing
+    a             9,000 t        100,000 t  no later tide can take it
+    b             7,000 t         99,000 t  aboard by 16:30, departs 1970-01-02 05:20, 1,000 t forgone
+    c             3,000 t
+
+    """)
 }

@@ -3,6 +3,7 @@ import ./channel { Channel }
 import ./ship { Ship }
 import ./tide as tides { Tide }
 import ./units { Time }
+import ./windows { Conditions }
 
 // It has no channel of its own, so the rules that it keeps are checked with the whole request.
 pub data LaterTide { opens: Time, closes: Time, tide: Tide }
@@ -21,6 +22,28 @@ internal spec fn LaterTide.can_sail(
     and channel.is_clear(@tide, minute, vessel.draft_in_cm(cargo))
 }
 
+// Whether these are the conditions on this tide, with the channel and the clock of the `current`
+// one.
+internal spec fn LaterTide.has_conditions(
+  self,
+  current: Conditions,
+  conditions: Conditions,
+) -> Bool {
+  conditions.opens.minute == @opens.minute
+    and conditions.opens.offset == current.opens.offset
+    and conditions.closes.minute == @closes.minute
+    and conditions.channel == current.channel
+    and conditions.tide == @tide
+}
+
+// Whether it opens after `last_closes`, for at most 25 hours, and the tide is known at every minute
+// at which a ship could be in the channel.
+internal spec fn LaterTide.keeps_rules(self, channel: Channel, last_closes: Int) -> Bool {
+  last = @closes.minute + channel.reaches.sum(reach => reach.minutes)
+  last_closes < @opens.minute <= @closes.minute <= @opens.minute + 25 * 60
+    and every minute in @opens.minute..=last { tides.is_known(@tide, minute) }
+}
+
 pub const most_tides = 60
 
 // The first four are the rules of `Conditions`, in the same words.
@@ -35,6 +58,8 @@ pub table Fault | reason: Str {
 
 // Returns a rule that this tide breaks, if it follows one that closes at `last_closes`.
 internal fn LaterTide.fault(self, channel: Channel, last_closes: Time) -> Fault? {
+  claim (result is none) == @keeps_rules(channel, last_closes.minute)
+
   (opens, closes) = (@opens.minute, @closes.minute)
   last_out = closes + channel.passage_minutes()
   if closes < opens { return :backward }

@@ -29,6 +29,9 @@ pub fn plan(request: Request, effort: Effort = search.default_effort) -> Plan {
   // No plan rests on water that was guessed across more than 30 minutes.
   claim if succeeds { request.conditions.has_known_water() }
 
+  // No ship is told to stop at a cargo that it may not sail with, or that misses its later sailing.
+  claim if succeeds { stops_safely(request, result.ships) }
+
   // Ships keep the gap, and no more leave than the limit.
   claim if succeeds {
     keeps_gap(result.ships, request.conditions.channel.gap_minutes)
@@ -57,9 +60,14 @@ pub fn plan(request: Request, effort: Effort = search.default_effort) -> Plan {
   claim if succeeds { settles_priority(request, result.ships, result.exporters) }
   claim if succeeds { harms_no_exporter(request, result.ships, result.exporters) }
 
-  // A request is refused only for its names, or if a debt could outgrow its range.
-  claim if succeeds { request.has_good_names() }
-  claim if fails { not request.has_good_names() or could_owe_too_much(request) }
+  // A request is refused only for its names or its later tides, or if a debt could outgrow its
+  // range.
+  claim if succeeds { request.has_good_names() and request.has_good_later_tides() }
+  claim if fails {
+    not request.has_good_names()
+      or not request.has_good_later_tides()
+      or could_owe_too_much(request)
+  }
 
   request.check_names()
   later = request.later_conditions().map(conditions => DraftTable(conditions))
@@ -167,6 +175,14 @@ fn award_departures(
   }
 
   bids = ready.map(at => bid_for(request, drafts, request.ships[at], kept[at].cost))
+  prove every bid, at in ready {
+    every minute: Int {
+      if is_willing(request, request.ships[at], minute) {
+        bids[bid].worths.get(minute - request.conditions.opens.minute) is some(some(_))
+      }
+    }
+  }
+
   fleets = List.filled_by(request.exporters.size, at => Size(bids.count(bid => bid.exporter == at)))
   unshared = Contest {
     bids,

@@ -8,6 +8,25 @@ pub spec fn accounts_for_ships(request: Request, ships: [ShipPlan]) -> Bool {
     ships[at].describes(request.conditions, vessel)
       and ships[at].outcome.is_sound(request.conditions, vessel)
       and ships[at].outcome.is_justified(request, vessel)
+      and ships[at].looks_ahead(request, vessel)
+  }
+}
+
+// Whether each ship that's told to stop loading may sail with that cargo, and could leave with it
+// at the minute of its later sailing, with the clearance in every reach.
+pub spec fn stops_safely(request: Request, ships: [ShipPlan]) -> Bool {
+  ships.size == request.ships.size and every at, vessel in request.ships {
+    entry = ships[at]
+    (if entry.stop_loading_at is some(stop) {
+      vessel.minimum_cargo <= stop and vessel.loading.tonnes <= stop <= vessel.full_cargo
+    })
+      and if entry.later_sailing is some(sailing) {
+        entry.stop_loading_at is some(stop) and any later in request.later_tides {
+          later.can_sail(request.conditions.channel, vessel, stop, sailing.departs.minute)
+        }
+      } else {
+        true
+      }
   }
 }
 

@@ -76,15 +76,30 @@ internal spec fn ShipPlan.describes(self, conditions: Conditions, vessel: Ship) 
     and conditions.has_windows(vessel, @lightest_cargo, @lightest_windows)
 }
 
+// Whether this entry has the ship's cost of keeping, and if it stays, its later sailing and where
+// to stop loading. With no later tides it has none of them.
+internal spec fn ShipPlan.looks_ahead(self, request: Request, vessel: Ship) -> Bool {
+  has_no_advice = @later_sailing is none and @stop_loading_at is none
+  if request.later_tides.is_empty() { return @cost_of_keeping is none and has_no_advice }
+  cost = @cost_of_keeping else return false
+  if @outcome is :sails(_) {
+    return request.is_cost_of_keeping(vessel, cost) and has_no_advice
+  }
+
+  Keeping { cost, sailing: @later_sailing }.is_cheapest(request, vessel)
+    and @stop_loading_at
+      == (@later_sailing?.cargo else max(vessel.minimum_cargo, vessel.loading.tonnes))
+}
+
 // Returns the ship's windows, and what becomes of it if it's given no departure.
 pub fn assess(request: Request, drafts: DraftTable, vessel: Ship, kept: Keeping) -> ShipPlan {
-  proved require drafts.conditions == request.conditions,
-    request.is_cost_of_keeping(vessel, kept.cost)
+  proved require drafts.conditions == request.conditions, kept.is_cheapest(request, vessel)
   claim result.describes(drafts.conditions, vessel)
   claim result.outcome is not :sails(_) and result.outcome.is_sound(drafts.conditions, vessel)
   claim result.outcome.is_justified(request, vessel)
+  claim result.looks_ahead(request, vessel)
 
-  looks_ahead = not request.later_tides.is_empty()
+  has_later_tides = not request.later_tides.is_empty()
   ShipPlan {
     name: vessel.name,
     exporter: vessel.exporter,
@@ -92,9 +107,9 @@ pub fn assess(request: Request, drafts: DraftTable, vessel: Ship, kept: Keeping)
     lightest_cargo: vessel.lightest_cargo(),
     lightest_windows: drafts.windows(vessel, vessel.lightest_cargo()),
     outcome: reason_to_stay(drafts, vessel, kept.cost),
-    cost_of_keeping: if looks_ahead { kept.cost } else { none },
+    cost_of_keeping: if has_later_tides { kept.cost } else { none },
     later_sailing: kept.sailing,
-    stop_loading_at: if looks_ahead {
+    stop_loading_at: if has_later_tides {
       kept.sailing?.cargo else vessel.lightest_cargo()
     } else {
       none

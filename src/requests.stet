@@ -105,9 +105,23 @@ internal fn Request.check_names(self) {
   }
 }
 
+internal spec fn Request.has_good_later_tides(self) -> Bool {
+  @later_tides.size <= 60 and every at, later in @later_tides {
+    last_closes = if at == 0 { @conditions.closes } else { @later_tides[at - 1].closes }
+    later.keeps_rules(@conditions.channel, last_closes.minute)
+  }
+}
+
 // Returns the conditions on each later tide, or fails if one of them breaks a rule. They have this
 // tide's channel and clock.
 internal fn Request.later_conditions(self) -> List<Conditions> {
+  claim never panics  // So `Conditions` has no rule that `fault` doesn't look for.
+  claim succeeds == @has_good_later_tides()
+  claim if succeeds {
+    result.size == @later_tides.size
+      and every at, later in @later_tides { later.has_conditions(@conditions, result[at]) }
+  }
+
   if @later_tides.size > most_tides { fail Problem.bad_later_tide(most_tides + 1, :too_many) }
 
   var found = List<Conditions>()

@@ -87,6 +87,14 @@ pub fn fullest(drafts: DraftTable, vessel: Ship) -> Sailing? {
     }
   }
 
+  claim if result is some(sailing) {
+    every minute: Int {
+      if drafts.conditions.can_sail(vessel, sailing.cargo, minute) {
+        sailing.departs.minute <= minute
+      }
+    }
+  }
+
   cargoes = drafts.cargoes(vessel)
   most = try cargoes.filter_map(cargo => cargo).max()
   at = cargoes.find(most) else panic("the most is one of the cargoes")

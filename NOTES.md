@@ -1,10 +1,11 @@
 # Notes
 
 ## Open questions about the spec
-1. Should a ship that's only too slow for the later tides be told to stop at its lightest cargo? The
-   ticket says so of any ship that no later tide can take, and the plan does it. But if the list is
-   short and the ship has just berthed, it's told to stop at its minimum, though the tide after the
-   last might take it full. README.md tells the planner to give tides until every ship could be full.
+1. What should a ship carry when rounding down to its step would take it below its contract minimum,
+   or below what's already aboard? Rules 3, 4 and 12 forbid that, so the plan stops it at its lightest
+   cargo, though that may not be a multiple of the step, and the loader may not be able to hit it.
+   The other way is to hold the ship until it can carry the next multiple. That could take away its
+   only sailing, while its windows still said that it could go.
 
 ## Rules that must always hold
 1. No ship has less than the required clearance under it, anywhere in the channel, at any moment of
@@ -25,6 +26,9 @@
     clearance throughout the channel.
 12. No ship is told to stop below its contract minimum or what's already aboard, or above its full
     cargo.
+13. Rounding to a step never adds to what a ship could carry at that minute, and takes less than one
+    step from it. A full cargo is never rounded.
+14. With every step 1 or left out, the plan is exactly what it would be with no rounding to steps.
 
 ## Other rules
 - Shares, blocked berths and cargo are all priced in tonnes of cargo, by weights that the planner
@@ -50,12 +54,16 @@
   `opens` a gap after it.
 - The clearance is all that's allowed for squat, swell and heel. The planner includes those in it.
 - Rounding favours safety: the tide is rounded down to a centimetre, a draft up to a centimetre, and
-  cargo down to a tonne. `loaded_by` is rounded up to a minute, so the loader has to stop at `cargo`,
-  and not at that time.
+  cargo down to the ship's step. `loaded_by` is rounded up to a minute, so the loader has to stop at
+  `cargo`, and not at that time.
+- A ship's lightest cargo is never rounded: in its windows, in where it's to stop, or in the cost of
+  keeping a ship that no later tide can take.
 - With no later tides, a ship that can't sail full on any tide waits until its usual cost covers the
   cargo forgone. To send it, the planner gives later tides, lowers its `full_cargo` and `full_draft`,
   or raises the weights.
 - The plan says where a ship that stays should stop loading only if the request has later tides.
+- A ship that's only too slow for the later tides is told to stop at its lightest cargo, since there
+  will be a fresh plan before it gets there.
 - With later tides but no ships, the printed plan has no "Later tides", as it has no "Windows".
 - Of two orders that are worth the same, the one with more ships wins. Any other tie goes the same
   way each time for the same request. The best order's ships leave as early as its worth allows.

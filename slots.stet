@@ -65,6 +65,7 @@ pub type Level = units.Level
 pub type Depth = units.Depth
 pub type Tonnes = units.Tonnes
 pub type Immersion = ship.Immersion
+pub type Step = ship.Step
 pub type Share = shares.Share
 pub type Owed = shares.Owed
 pub type Departures = shares.Departures

@@ -2,7 +2,7 @@
 import ./channel { Channel, Reach }
 import ./later_tides { LaterTide }
 import ./requests { Weights }
-import ./ship { Loading, Ship }
+import ./ship { Loading, Ship, Step }
 import ./tide { Reading, Tide }
 import ./units { Depth, Level, Minute, Time, Tonnes }
 import ./windows { Conditions }
@@ -52,6 +52,11 @@ pub fn loaded_ship(name: Str, exporter: Str, full_draft: Depth) -> Ship {
 pub fn loading_ship(name: Str, exporter: Str, full_draft: Depth, tonnes: Tonnes) -> Ship {
   loading = Loading { tonnes, time: Time { minute: 0 }, tonnes_per_hour: 6000 }
   Ship { ..loaded_ship(name, exporter, full_draft), loading }
+}
+
+pub fn with_step(take vessel: Ship, step: Step) -> Ship {
+  vessel.loading.step = step
+  vessel
 }
 
 pub fn open_from(opens: Minute, closes: Minute) -> Conditions {

@@ -1,8 +1,11 @@
 // A ship at its berth: how much it can have aboard by a given time, and how deep that makes it sit.
 import ./units { Depth, Minutes, Time, Tonnes }
 
+// A loader pours in batches, so it stops at a multiple of this many tonnes.
+pub type Step = Int where 1 <= it <= 10_000
+
 // The latest report from the berth. For a ship that has finished, `time` is when it did.
-pub data Loading { tonnes: Tonnes, time: Time, tonnes_per_hour: Tonnes = 0 }
+pub data Loading { tonnes: Tonnes, time: Time, tonnes_per_hour: Tonnes = 0, step: Step = 1 }
 
 // Whether this cargo can be aboard by this minute, going by the report.
 internal spec fn Loading.is_aboard(self, cargo: Int, minute: Int) -> Bool {
@@ -93,4 +96,23 @@ internal fn Ship.most_cargo(self, departure: units.Minute, draft: Int) -> Tonnes
   afloat = @full_cargo - (too_deep_by * @tonnes_per_cm.units).ceil_div(100)
   cargo = min(afloat, try @most_loaded(departure))
   if cargo >= @lightest_cargo() { cargo } else { none }
+}
+
+// Whether a plan may stop the loader at this cargo. Multiples count from an empty ship.
+internal spec fn Ship.is_stop(self, cargo: Int) -> Bool {
+  cargo == @full_cargo
+    or cargo == max(@minimum_cargo, @loading.tonnes)
+    or cargo.floor_mod(@loading.step) == 0
+}
+
+// Returns where the loader stops if the ship could carry `most`. That's a multiple of its step,
+// unless the ship would be full, or the multiple is less than it may sail with.
+internal fn Ship.round_down(self, most: Tonnes) -> Tonnes {
+  require @lightest_cargo() <= most <= @full_cargo
+  claim @is_stop(result) and every cargo in result + 1..=most { not @is_stop(cargo) }
+  claim result >= @minimum_cargo and result >= @loading.tonnes
+  claim most - @loading.step < result <= most
+
+  if most == @full_cargo { return most }
+  max(most - most % @loading.step, @lightest_cargo())
 }

@@ -1,4 +1,4 @@
-import ./samples { loaded_ship, loading_ship }
+import ./samples { loaded_ship, loading_ship, with_step }
 
 test "a lighter ship rises by whole centimetres only" {
   ship = loaded_ship("a", "x", 17.00)
@@ -36,4 +36,21 @@ test "a full ship still needs its time to leave" {
 test "a ship whose loader has stopped short of the minimum never sails" {
   loading = Loading { tonnes: 89_999, time: Time { minute: 0 } }
   expect Ship { ..loaded_ship("a", "x", 17.00), loading }.most_cargo(1_000_000, 2000) is none
+}
+
+test "a short cargo is rounded down to a multiple of the step, counted from an empty ship" {
+  ship = with_step(loading_ship("a", "x", 17.00, 80_250), 1000)
+  expect [94_999, 95_000, 95_250, 99_999].map(most => Int(ship.round_down(most)))
+    == [94_000, 95_000, 95_000, 99_000]
+}
+
+test "a full cargo is never rounded" {
+  ship = with_step(loading_ship("a", "x", 17.00, 80_000), 7000)
+  expect ship.round_down(100_000) == 100_000
+  expect ship.round_down(99_999) == 98_000
+}
+
+test "rounding stops at the contract minimum, and at what's aboard" {
+  expect with_step(loading_ship("a", "x", 17.00, 80_000), 7000).round_down(90_999) == 90_000
+  expect with_step(loading_ship("a", "x", 17.00, 95_250), 1000).round_down(95_999) == 95_250
 }

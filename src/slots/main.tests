@@ -59,6 +59,32 @@ test "a mistake in the request is named, and nothing is planned" with scenarios 
   })
 }
 
+// The example, with this step for its first ship.
+fn with_first_step(step: Str) -> Text {
+  example_text().replace(`"tonnes": 178000`, `"tonnes": 178000, "step": ` + step)
+}
+
+test "a step that isn't a whole number from 1 to 10,000 is refused" with scenarios {
+  (step, rule) = each(
+    ("0", "must be 1 to 10000"),
+    ("-500", "must be 1 to 10000"),
+    ("10001", "must be 1 to 10000"),
+    ("2.5", "must be a whole number"),
+  )
+
+  expect_refusal(with_first_step(step), `"ships[0].loading.step": ` + rule)
+}
+
+test "a step may be 10,000" with scenarios { expect_example_plan(with_first_step("10000")) }
+
+test "a step of 1 for every ship changes nothing" with scenarios {
+  request = example_text().replace(`"tonnes_per_hour"`, `"step": 1, "tonnes_per_hour"`)
+  with_tool(() => {
+    expect run_command("", input: request) == CommandResult { stdout: example_plan.utf8_lossy() }
+    expect run_command("--json", input: request) == run_command("morning.json --json")
+  })
+}
+
 // Runs the command on this request, and expects it to refuse the tide's spacing.
 fn expect_too_sparse(request: Str) {
   with_tool(() => {

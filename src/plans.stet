@@ -215,7 +215,7 @@ fn bid_for(request: Request, drafts: DraftTable, vessel: Ship, cost_of_keeping: 
   Bid {
     exporter: request.exporters.find_where(exporter => exporter.name == vessel.exporter)
       else panic("the names were checked"),
-    worths: drafts.cargoes(vessel)
+    worths: drafts.rounded_cargoes(vessel)
       .map(cargo => prospects.worth(vessel, try cargo, cost_of_keeping)),
   }
 }

@@ -46,8 +46,8 @@ internal spec fn Sailing.is_fullest(self, conditions: Conditions, vessel: Ship) 
   }
 }
 
-// Returns the ship's sailing at this minute with as much as it can carry, or none if it can't
-// leave.
+// Returns the ship's sailing at this minute with as much as it can carry, rounded down to its
+// step, or none if it can't leave.
 pub fn at_minute(drafts: DraftTable, vessel: Ship, minute: Int) -> Sailing? {
   require drafts.conditions.opens.minute <= minute <= drafts.conditions.closes.minute
   claim if result is some(sailing) {
@@ -60,7 +60,7 @@ pub fn at_minute(drafts: DraftTable, vessel: Ship, minute: Int) -> Sailing? {
 
   (opens, channel) = (drafts.conditions.opens, drafts.conditions.channel)
   deepest = drafts.deepest(minute)
-  cargo = try drafts.most_cargo(vessel, minute)
+  cargo = vessel.round_down(try drafts.most_cargo(vessel, minute))
   draft = vessel.draft_with(cargo)
   Sailing {
     departs: opens.with_minute(minute),
@@ -95,7 +95,7 @@ pub fn fullest(drafts: DraftTable, vessel: Ship) -> Sailing? {
     }
   }
 
-  cargoes = drafts.cargoes(vessel)
+  cargoes = drafts.rounded_cargoes(vessel)
   most = try cargoes.filter_map(cargo => cargo).max()
   at = cargoes.find(most) else panic("the most is one of the cargoes")
   at_minute(drafts, vessel, drafts.conditions.opens.minute + at)

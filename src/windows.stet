@@ -112,6 +112,11 @@ internal fn DraftTable.cargoes(self, vessel: Ship) -> List<Tonnes?> {
   List.filled_by(@drafts.size, at => @most_cargo(vessel, @conditions.opens.minute + at))
 }
 
+// Returns what a plan has the ship carry at each minute, starting at `opens`.
+internal fn DraftTable.rounded_cargoes(self, vessel: Ship) -> List<Tonnes?> {
+  @cargoes(vessel).map(most => vessel.round_down(try most))
+}
+
 // Returns when the ship could leave with this cargo, if it had the channel to itself. A lighter
 // cargo is aboard sooner and needs less water, so its windows are wider. There are none for a cargo
 // that it may not sail with, and there may be several where the tide has a double peak.

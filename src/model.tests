@@ -79,12 +79,20 @@ fn looking_ahead(take request: Request, seed: Int) -> Request {
   request
 }
 
-// Each port as it is, and then each with later tides.
-fn both_ways(seeds: [Int], port: fn(Int) -> Request) -> List<Request> {
-  seeds.map(seed => port(seed)) + seeds.map(seed => looking_ahead(port(seed), seed))
+// The same port with steps of 1 to 7 t, some of which don't divide a full cargo.
+fn with_steps(take request: Request, seed: Int) -> Request {
+  var rng = random.new(u64(seed) + 2_000_000)
+  for edit vessel in request.ships { vessel.loading.step = 1 + rng.below(7) }
+  request
 }
 
-fn small_ports() -> List<Request> { both_ways(from_to(0, port_count - 1), small_port) }
+// Each port as it is, then each with later tides, and then all of those with steps.
+fn every_way(seeds: [Int], port: fn(Int) -> Request) -> List<Request> {
+  plain = seeds.map(seed => port(seed)) + seeds.map(seed => looking_ahead(port(seed), seed))
+  plain + List.filled_by(plain.size, at => with_steps(plain[at], at))
+}
+
+fn small_ports() -> List<Request> { every_way(from_to(0, port_count - 1), small_port) }
 
 fn small_exporter(edit rng: random.Rng, number: Int) -> Exporter {
   Exporter {
@@ -169,22 +177,30 @@ fn usual_cost(request: Request, vessel: Ship) -> Int {
 
 fn lightest(vessel: Ship) -> Int { max(vessel.minimum_cargo, vessel.loading.tonnes) }
 
+// What the ship carries if it leaves at this minute: the most that it could, less a tonne at a time
+// until it's at a multiple of its step or can be no lighter. A full cargo is left as it is.
+fn carried(tide: Tide, request: Request, vessel: Ship, minute: Int) -> Int? {
+  var cargo =
+    try from_to(85, 100).last_where(each => can_sail_on(tide, request, vessel, minute, each))
+  if cargo == vessel.full_cargo { return cargo }
+  while cargo % vessel.loading.step != 0 and cargo > lightest(vessel) { cargo -= 1 }
+  cargo
+}
+
 data LaterSailing { price: Int, number: Int, minute: Int, cargo: Int }
 
 // The fullest and then earliest sailing on each later tide that can take the ship.
 fn later_sailings(request: Request, vessel: Ship) -> List<LaterSailing> {
   from_to(1, request.later_tides.size).filter_map(number => {
     later = request.later_tides[number - 1]
-    for cargo in reverse 85..=100 {
-      for minute in later.opens.minute..=later.closes.minute {
-        if can_sail_on(later.tide, request, vessel, minute, cargo) {
-          price = usual_cost(request, vessel) * number + vessel.full_cargo - cargo
-          return LaterSailing { price, number, minute, cargo }
-        }
-      }
-    }
-
-    none
+    from_to(later.opens.minute, later.closes.minute)
+      .filter_map(minute => {
+        cargo = try carried(later.tide, request, vessel, minute)
+        price = usual_cost(request, vessel) * number + vessel.full_cargo - cargo
+        LaterSailing { price, number, minute, cargo }
+      })
+      .sorted_by(each => (-each.cargo, each.minute))
+      .first()
   })
 }
 
@@ -211,8 +227,7 @@ fn choices(request: Request) -> List<Choice> {
   var found = List<Choice>()
   for at, vessel in request.ships {
     for minute in 0..=request.conditions.closes.minute {
-      cargo =
-        from_to(85, 100).filter(each => can_sail(request, vessel, minute, each)).max() else continue
+      cargo = carried(request.conditions.tide, request, vessel, minute) else continue
       gained = gain(request, vessel, cargo)
       if gained >= 0 { found.push(Choice { ship: at, minute, gain: gained }) }
     }
@@ -315,6 +330,7 @@ fn planned(request: Request, plan: Plan) -> List<Choice> {
     :sails(sailing) = plan.ships[at].outcome else panic("a ship in the order doesn't sail")
     (vessel, minute) = (request.ships[at], Int(sailing.departs.minute))
     expect can_sail(request, vessel, minute, sailing.cargo)
+    expect carried(request.conditions.tide, request, vessel, minute) == sailing.cargo
     expect sailing.draft.units == draft_of(vessel, sailing.cargo)
     forgone += vessel.full_cargo - sailing.cargo
     schedule.push(Choice { ship: at, minute, gain: gain(request, vessel, sailing.cargo) })
@@ -364,7 +380,7 @@ fn possible_sets(request: Request, all: [Choice]) -> List<(List<Int>, Int)> {
 test "a crowded port's plan is the best unless it says otherwise, and settles the priority" {
   // At an effort of 500, this port's order is searched in full, but its room is counted too low.
   miscounted = 3865
-  for request in both_ways(from_to(0, 199) + [miscounted], crowded_port) {
+  for request in every_way(from_to(0, 199) + [miscounted], crowded_port) {
     all = choices(request)
     possible = possible_sets(request, all)
     worths = priority_worths(request, all, possible.map(set => set.0.size).max() else 0)
@@ -383,7 +399,7 @@ test "a crowded port's plan is the best unless it says otherwise, and settles th
 }
 
 test "with any effort, no ship stays if the channel is free when it's willing to go" {
-  for request in small_ports() + both_ways(from_to(0, 299), crowded_port) {
+  for request in small_ports() + every_way(from_to(0, 299), crowded_port) {
     (all, gap) = (choices(request), request.conditions.channel.gap_minutes)
     for effort in [1, 500] {
       schedule = planned(request, plans.plan(request, effort))
@@ -440,6 +456,36 @@ test "the small ports often have each thing that can happen" {
   }
 
   expect seen.size == 6 and seen.all((_, count) => count >= 200)
+}
+
+test "the sailing shown for a ship that stays is its fullest once rounded, and then its earliest" {
+  var seen = Map<Text, Int>()
+  for request in small_ports() {
+    for at, entry in plans.plan(request).ships {
+      :passed_over(shown) | :waits_for_cargo(shown) = entry.outcome else continue
+      vessel = request.ships[at]
+      cargoes = from_to(0, last_minute)
+        .map(minute => carried(request.conditions.tide, request, vessel, minute) else 0)
+      expect cargoes.max() == shown.cargo and cargoes.find(shown.cargo) == shown.departs.minute
+
+      is_round = shown.cargo % vessel.loading.step == 0
+      if shown.forgone == 0 {
+        if not is_round { seen.increment("full, and no multiple") }
+      } else if can_sail(request, vessel, shown.departs.minute, shown.cargo + 1) {
+        seen.increment(
+          if is_round {
+            "rounded to a multiple"
+          } else if shown.cargo == vessel.minimum_cargo {
+            "held at its minimum"
+          } else {
+            "held at what's aboard"
+          }
+        )
+      }
+    }
+  }
+
+  expect seen.size == 4 and seen.all((_, count) => count >= 20)
 }
 
 test "each ship has the cost of keeping and the later sailing that trying everything gives" {

@@ -52,6 +52,7 @@ spec fn is_first_at_price(
       every minute: Int {
         every cargo: Tonnes {
           if request.later_tides[other].can_sail(request.conditions.channel, vessel, cargo, minute)
+              and vessel.is_stop(cargo)
               and (other < at or minute < sailing.departs.minute) {
             price < request.weights.price(vessel, other + 1, cargo)
           }

@@ -32,6 +32,9 @@ pub fn plan(request: Request, effort: Effort = search.default_effort) -> Plan {
   // No ship is told to stop at a cargo that it may not sail with, or that misses its later sailing.
   claim if succeeds { stops_safely(request, result.ships) }
 
+  // Rounding costs a ship less than one step, and never keeps it from sailing full.
+  claim if succeeds { loses_little_to_rounding(request, result.ships) }
+
   // Ships keep the gap, and no more leave than the limit.
   claim if succeeds {
     keeps_gap(result.ships, request.conditions.channel.gap_minutes)
@@ -76,6 +79,11 @@ pub fn plan(request: Request, effort: Effort = search.default_effort) -> Plan {
   var ships =
     List.filled_by(kept.size, at => prospects.assess(request, drafts, request.ships[at], kept[at]))
   ready = List.filled_by(ships.size, at => at).filter(at => ships[at].outcome is :passed_over(_))
+
+  // Until the departures are awarded, just the ships that are ready are marked as passed over.
+  prove every at, vessel in request.ships {
+    prospects.is_ready(request, vessel) == (ships[at].outcome is :passed_over(_))
+  }
 
   solution = award_departures(request, drafts, kept, ready, effort)
   (sailing_order, cargo_forgone) = send_off(request, drafts, ready, solution.awards, edit ships)

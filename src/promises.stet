@@ -30,6 +30,38 @@ pub spec fn stops_safely(request: Request, ships: [ShipPlan]) -> Bool {
   }
 }
 
+// Whether each sailing in the plan, on this tide or a later one, has a cargo that the ship could
+// carry at that minute, and is within a step of the most.
+pub spec fn loses_little_to_rounding(request: Request, ships: [ShipPlan]) -> Bool {
+  ships.size == request.ships.size and every at, vessel in request.ships {
+    (if ships[at].outcome is :sails(sailing) | :passed_over(sailing) | :waits_for_cargo(sailing) {
+      request.conditions.can_sail(vessel, sailing.cargo, sailing.departs.minute)
+        and every cargo: Tonnes {
+          if request.conditions.can_sail(vessel, cargo, sailing.departs.minute) {
+            is_within_step(vessel, sailing.cargo, cargo)
+          }
+        }
+    })
+      and if ships[at].later_sailing is some(sailing) {
+        any later in request.later_tides {
+          later.can_sail(request.conditions.channel, vessel, sailing.cargo, sailing.departs.minute)
+            and every cargo: Tonnes {
+              if later.can_sail(request.conditions.channel, vessel, cargo, sailing.departs.minute) {
+                is_within_step(vessel, sailing.cargo, cargo)
+              }
+            }
+        }
+      } else {
+        true
+      }
+  }
+}
+
+// A full cargo has to be carried in full.
+spec fn is_within_step(vessel: Ship, carried: Int, possible: Int) -> Bool {
+  possible - carried < if possible == vessel.full_cargo { 1 } else { vessel.loading.step }
+}
+
 // Whether every exporter that's owed more than before had a ship passed over.
 pub spec fn only_passed_over_earn(
   before: [Exporter],
@@ -110,7 +142,9 @@ pub spec fn leaves_no_opening(request: Request, ships: [ShipPlan]) -> Bool {
 
 spec fn is_willing(request: Request, vessel: Ship, minute: Int) -> Bool {
   any cargo: Tonnes {
-    request.conditions.can_sail(vessel, cargo, minute) and request.is_worth_sailing(vessel, cargo)
+    request.conditions.can_sail(vessel, cargo, minute)
+      and vessel.is_stop(cargo)
+      and request.is_worth_sailing(vessel, cargo)
   }
 }
 

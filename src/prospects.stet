@@ -42,7 +42,9 @@ internal spec fn Outcome.is_sound(self, conditions: Conditions, vessel: Ship) ->
 pub spec fn is_ready(request: Request, vessel: Ship) -> Bool {
   any minute: Int {
     any cargo: Tonnes {
-      request.conditions.can_sail(vessel, cargo, minute) and request.is_worth_sailing(vessel, cargo)
+      request.conditions.can_sail(vessel, cargo, minute)
+        and vessel.is_stop(cargo)
+        and request.is_worth_sailing(vessel, cargo)
     }
   }
 }

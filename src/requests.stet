@@ -45,7 +45,7 @@ internal spec fn Request.is_worth_sailing(self, vessel: Ship, cargo: Int) -> Boo
 }
 
 // Whether every way to keep the ship costs this much or more. It could make any sailing on any
-// later tide, or leave at its lightest on the tide after the last.
+// later tide with a rounded cargo, or leave at its lightest on the tide after the last.
 internal spec fn Request.keeping_costs_at_least(self, vessel: Ship, tonnes: Int) -> Bool {
   opaque
   if @later_tides.is_empty() {
@@ -57,7 +57,7 @@ internal spec fn Request.keeping_costs_at_least(self, vessel: Ship, tonnes: Int)
     and every at, later in @later_tides {
       every minute: Int {
         every cargo: Tonnes {
-          if later.can_sail(@conditions.channel, vessel, cargo, minute) {
+          if later.can_sail(@conditions.channel, vessel, cargo, minute) and vessel.is_stop(cargo) {
             tonnes <= @weights.price(vessel, at + 1, cargo)
           }
         }

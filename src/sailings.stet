@@ -23,12 +23,13 @@ internal spec fn Sailing.is_sound(self, conditions: Conditions, vessel: Ship) ->
     and @cargo + @forgone == vessel.full_cargo
 }
 
-// Whether the ship carries all that it could at that minute, and the other figures are exact. The
-// times are on the clock of `opens`, since the report prints them with no offset.
+// Whether the ship carries all that it could at that minute, rounded down to its step, and the
+// other figures are exact for that cargo. The times are on the clock of `opens`, since the report
+// prints them with no offset.
 internal spec fn Sailing.is_exact(self, conditions: Conditions, vessel: Ship) -> Bool {
   (channel, loading) = (conditions.channel, vessel.loading)
   spare = @least_clearance.units - channel.clearance.units
-  conditions.is_most_cargo(vessel, @departs.minute, @cargo)
+  conditions.is_rounded_cargo(vessel, @departs.minute, @cargo)
     and @draft.units == vessel.draft_in_cm(@cargo)
     and channel.is_deepest(conditions.tide, @departs.minute, @draft.units + spare)
     and @clears.minute == @departs.minute + channel.reaches.sum(reach => reach.minutes)
@@ -37,11 +38,14 @@ internal spec fn Sailing.is_exact(self, conditions: Conditions, vessel: Ship) ->
     and every time in [@departs, @clears, @loaded_by] { time.offset == conditions.opens.offset }
 }
 
-// Whether the ship could carry no more than this at any minute of the tide.
+// Whether the ship could carry no more than this at any minute of the tide, once that's rounded,
+// and couldn't leave with as much any sooner.
 internal spec fn Sailing.is_fullest(self, conditions: Conditions, vessel: Ship) -> Bool {
   every minute: Int {
     every cargo: Tonnes {
-      if conditions.can_sail(vessel, cargo, minute) { cargo <= @cargo }
+      if conditions.can_sail(vessel, cargo, minute) and vessel.is_stop(cargo) {
+        cargo < @cargo or (cargo == @cargo and @departs.minute <= minute)
+      }
     }
   }
 }
@@ -56,7 +60,7 @@ pub fn at_minute(drafts: DraftTable, vessel: Ship, minute: Int) -> Sailing? {
       and sailing.is_exact(drafts.conditions, vessel)
   }
 
-  claim drafts.conditions.is_most_cargo(vessel, minute, result?.cargo)
+  claim drafts.conditions.is_rounded_cargo(vessel, minute, result?.cargo)
 
   (opens, channel) = (drafts.conditions.opens, drafts.conditions.channel)
   deepest = drafts.deepest(minute)
@@ -82,7 +86,7 @@ pub fn fullest(drafts: DraftTable, vessel: Ship) -> Sailing? {
   claim every minute: Int {
     every cargo: Tonnes {
       if drafts.conditions.can_sail(vessel, cargo, minute) {
-        result is some(sailing) and cargo <= sailing.cargo
+        result is some(sailing) and (cargo <= sailing.cargo or not vessel.is_stop(cargo))
       }
     }
   }

@@ -112,8 +112,31 @@ internal fn DraftTable.cargoes(self, vessel: Ship) -> List<Tonnes?> {
   List.filled_by(@drafts.size, at => @most_cargo(vessel, @conditions.opens.minute + at))
 }
 
+// Whether `rounded` is the most that the ship can leave with at this minute, of the cargoes at
+// which its loader may be stopped. It's none only if the ship can't leave with any cargo at all.
+internal spec fn Conditions.is_rounded_cargo(
+  self,
+  vessel: Ship,
+  minute: Int,
+  rounded: Tonnes?,
+) -> Bool {
+  (if rounded is some(tonnes) { @can_sail(vessel, tonnes, minute) and vessel.is_stop(tonnes) })
+    and every cargo: Tonnes {
+      if @can_sail(vessel, cargo, minute) {
+        rounded is some(tonnes)
+          and cargo < tonnes + vessel.loading.step
+          and (cargo <= tonnes or not vessel.is_stop(cargo))
+      }
+    }
+}
+
 // Returns what a plan has the ship carry at each minute, starting at `opens`.
 internal fn DraftTable.rounded_cargoes(self, vessel: Ship) -> List<Tonnes?> {
+  claim result.size == @conditions.closes.minute - @conditions.opens.minute + 1
+  claim every at, rounded in result {
+    @conditions.is_rounded_cargo(vessel, @conditions.opens.minute + at, rounded)
+  }
+
   @cargoes(vessel).map(most => vessel.round_down(try most))
 }
 

@@ -6,7 +6,8 @@ spec fn costs_at_least_on(request: Request, vessel: Ship, at: Int, tonnes: Int) 
 
   every minute: Int {
     every cargo: Tonnes {
-      if request.later_tides[at].can_sail(request.conditions.channel, vessel, cargo, minute) {
+      if request.later_tides[at].can_sail(request.conditions.channel, vessel, cargo, minute)
+          and vessel.is_stop(cargo) {
         tonnes <= request.weights.price(vessel, at + 1, cargo)
       }
     }

@@ -39,6 +39,7 @@ proof fn least_price_is_cost(request: Request, vessel: Ship, best: Keeping) {
 
   claim request.is_cost_of_keeping(vessel, best.cost)
 
+  // The sailing that was found is a way to keep the ship, so nothing above its price is the least.
   prove if best.sailing is some(found) {
     any at in 0..count {
       request.later_tides[at].can_sail(

@@ -289,3 +289,10 @@ test "a later tide that can't be read is named by its number too" with scenarios
     `later tide 2: "later_tides[1].` + message,
   )
 }
+
+test "an unknown field is refused, even if it's named like a later tide" with scenarios {
+  expect_refusal(
+    each(`{"later_tides[9223372036854775807]": 1}`, `{"later_tides[3]": 1}`),
+    "line 1: the name at column 2 isn't allowed here. Did you mean later_tides?",
+  )
+}

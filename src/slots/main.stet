@@ -23,6 +23,8 @@ fn report_error(exit_code: u8, message: Str) -> u8 {
 
 // A path in JSON counts from 0 and later tides count from 1, so this also gives the tide's number.
 fn explain(error: json.Error) -> Text {
+  claim never panics  // The error can hold any text that the request does.
+
   at = error.path.strip_prefix("later_tides[")?.cut(']').0.to_int() else return "{error}"
   "later tide {at + 1}: {error}"
 }

@@ -296,3 +296,37 @@ test "an unknown field is refused, even if it's named like a later tide" with sc
     "line 1: the name at column 2 isn't allowed here. Did you mean later_tides?",
   )
 }
+
+// The places that an unknown field could be in. The example's objects begin with these fields, and
+// `skipped` says how many that begin the same way come first.
+table Place       | first_field: Str | skipped: Int | blame: Str {
+  request         | "conditions"     | 0            | ""
+  conditions      | "opens"          | 0            | ""
+  loading         | "tonnes"         | 6            | ""
+  first_tide      | "opens"          | 1            | "later tide 1: "
+  second_tide     | "opens"          | 2            | "later tide 2: "
+  second_readings | "time"           | 50           | "later tide 2: "
+}
+
+// The example with two later tides, and one more field in this place.
+fn with_unknown_field(place: Place, name: Str) -> Text {
+  (request, start) = (json.encode(looking_ahead([0, 0])), "\{\"{place.first_field}\"")
+  parts = request.split_text(start).map(part => "{part}")
+  (head, tail) = (parts[..place.skipped + 1].join(start), parts[place.skipped + 1..].join(start))
+  "{head}\{{json.quote(name)}:1,{start[1..]}{tail}"
+}
+
+test "an unknown field of any name is refused, and blamed on just the later tide that it's in" (
+  place: Place,
+  index: Int,
+  rest: Text,
+) with scenarios {
+  with_tool(() => {
+    for name in ["later_tides[{index}]", "later_tides[{index}].{rest}", "{rest}?"] {
+      refusal = run_command("", input: with_unknown_field(place, name))
+      expect refusal.exit_code == 1 and refusal.stdout == ""
+      message = refusal.stderr.strip_prefix("slots: {place.blame}") else "no blame"
+      expect message.contains("isn't allowed here") and not message.starts_with("later tide")
+    }
+  })
+}

@@ -29,6 +29,7 @@
 13. Rounding to a step never adds to what a ship could carry at that minute, and takes less than one
     step from it. A full cargo is never rounded.
 14. With every step 1 or left out, the plan is exactly what it would be with no rounding to steps.
+15. No request makes the command panic.
 
 ## Other rules
 - Shares, blocked berths and cargo are all priced in tonnes of cargo, by weights that the planner
@@ -49,6 +50,7 @@
 - A later tide's number is its place in the list, however long after this tide it comes. So a tide
   that's left out of the list costs nothing to wait through.
 - If several later tides are at fault, the refusal names one of them. With over 60, that's the 61st.
+  A refusal names a later tide only for a mistake that's in it, whatever an unknown field is called.
 - No option turns off the limit of 30 minutes between the tide's readings.
 - The channel is taken to be free from `opens`. If another ship has just left, the planner sets
   `opens` a gap after it.

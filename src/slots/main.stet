@@ -25,8 +25,12 @@ fn report_error(exit_code: u8, message: Str) -> u8 {
 fn explain(error: json.Error) -> Text {
   claim never panics  // The error can hold any text that the request does.
 
+  // An unknown field at the top has its name for a path, and that could look like a later tide's.
+  // `logged_path` leaves such a name out.
+  if error.logged_path().is_empty() { return "{error}" }
+
   at = error.path.strip_prefix("later_tides[")?.cut(']').0.to_int() else return "{error}"
-  "later tide {at + 1}: {error}"
+  "later tide {i128(at) + 1}: {error}"
 }
 
 fn main() -> u8 {

@@ -290,6 +290,13 @@ test "a later tide that can't be read is named by its number too" with scenarios
   )
 }
 
+test "a later tide is named even if the rest of the message can't give a path" with scenarios {
+  expect_refusal(
+    json.encode(looking_ahead([0, 0])).replace("2027-01-10T05:20+08:00", `\ud800`),
+    `later tide 2: "*": has half of a surrogate pair`,
+  )
+}
+
 test "an unknown field is refused, even if it's named like a later tide" with scenarios {
   expect_refusal(
     each(`{"later_tides[9223372036854775807]": 1}`, `{"later_tides[3]": 1}`),

@@ -1,18 +1,8 @@
 // Plans the example with later tides, as a user of the library would.
 import json
-import slots { Plan, Request, ShipPlan, Time }
+import slots { Plan, Request, ShipPlan }
+import ./example { clock, looking_ahead, owed }
 import ./samples { later_tide, lower_by }
-
-const example: [u8] = embed "../examples/morning.json"
-
-// The example, with later tides that are lower by these many centimetres.
-fn looking_ahead(drops: [Int]) -> Request {
-  request = json.decode_strict<Request>(example) catch e { panic("the example is sound: {e}") }
-  Request { ..request, later_tides: lower_by(request.conditions, drops) }
-}
-
-// Leaves out the date if it's the example's, and the offset if it's the example's.
-fn clock(time: Time) -> Text { "{time}".trim_prefix("2027-01-09T").trim_suffix("+08:00") }
 
 // In the request's order.
 fn departures(plan: Plan) -> List<Text> {
@@ -36,8 +26,6 @@ fn osprey_alone(drops: [Int]) -> Request {
   request.ships.retain(vessel => vessel.name == "Bulk Osprey")
   request
 }
-
-fn owed(plan: Plan) -> Text { "{plan.exporters.map(exporter => exporter.owed)}" }
 
 test "later tides that are as high as this one change no departure" {
   (plan, today) =

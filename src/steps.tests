@@ -1,19 +1,7 @@
 // Plans the example with loaders that stop at round figures, as a user of the library would.
-import json
-import slots { Plan, Request, Sailing, ShipPlan, Step, Time }
+import slots { Request, Sailing, ShipPlan, Step }
+import ./example { alone, clock, morning, owed, sailing_of }
 import ./samples { later_tide, lower_by }
-
-const example: [u8] = embed "../examples/morning.json"
-
-fn morning() -> Request {
-  json.decode_strict<Request>(example) catch e { panic("the example is sound: {e}") }
-}
-
-fn alone(name: Str) -> Request {
-  var request = morning()
-  request.ships.retain(vessel => vessel.name == name)
-  request
-}
 
 fn with_steps(take request: Request, step: Step) -> Request {
   for edit vessel in request.ships { vessel.loading.step = step }
@@ -26,9 +14,6 @@ fn tern_with_step(step: Step) -> Request {
   request
 }
 
-// Leaves out the date if it's the example's, and the offset if it's the example's.
-fn clock(time: Time) -> Text { "{time}".trim_prefix("2027-01-09T").trim_suffix("+08:00") }
-
 fn departure(sailing: Sailing) -> Text { "{clock(sailing.departs)} with {sailing.cargo}" }
 
 fn figures(sailing: Sailing) -> Text {
@@ -36,18 +21,11 @@ fn figures(sailing: Sailing) -> Text {
     + "draft {sailing.draft}, clearance {sailing.least_clearance}"
 }
 
-fn sailing_of(entry: ShipPlan) -> Sailing {
-  :sails(sailing) = entry.outcome else panic("{entry.name} stays")
-  sailing
-}
-
 fn later_sailing_of(entry: ShipPlan) -> Sailing {
   sailing = entry.later_sailing else panic("{entry.name} has no later sailing")
   expect entry.stop_loading_at == sailing.cargo
   sailing
 }
-
-fn owed(plan: Plan) -> Text { "{plan.exporters.map(exporter => exporter.owed)}" }
 
 test "a sailing has the figures of its rounded cargo, and the windows stay as they were" {
   (plan, unrounded) = (slots.plan(tern_with_step(500)), slots.plan(morning()))

@@ -35,6 +35,9 @@ pub fn plan(request: Request, effort: Effort = search.default_effort) -> Plan {
   // Rounding costs a ship less than one step, and never keeps it from sailing full.
   claim if succeeds { loses_little_to_rounding(request, result.ships) }
 
+  // No ship waits for cargo that isn't coming.
+  claim if succeeds { waits_only_for_loaders(request, result.ships) }
+
   // Ships keep the gap, and no more leave than the limit.
   claim if succeeds {
     keeps_gap(result.ships, request.conditions.channel.gap_minutes)

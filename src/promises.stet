@@ -62,6 +62,15 @@ spec fn is_within_step(vessel: Ship, carried: Int, possible: Int) -> Bool {
   possible - carried < if possible == vessel.full_cargo { 1 } else { vessel.loading.step }
 }
 
+// Whether each ship that waits for cargo has room for more, and a loader that's running.
+pub spec fn waits_only_for_loaders(request: Request, ships: [ShipPlan]) -> Bool {
+  ships.size == request.ships.size and every at, vessel in request.ships {
+    if ships[at].outcome is :waits_for_cargo(_) {
+      vessel.loading.tonnes < vessel.full_cargo and vessel.loading.tonnes_per_hour > 0
+    }
+  }
+}
+
 // Whether every exporter that's owed more than before had a ship passed over.
 pub spec fn only_passed_over_earn(
   before: [Exporter],

@@ -30,6 +30,7 @@
     step from it. A full cargo is never rounded.
 14. With every step 1 or left out, the plan is exactly what it would be with no rounding to steps.
 15. No request makes the command panic.
+16. No ship waits for cargo that isn't coming.
 
 ## Other rules
 - Shares, blocked berths and cargo are all priced in tonnes of cargo, by weights that the planner
@@ -60,9 +61,9 @@
   `cargo`, and not at that time.
 - A ship's lightest cargo is never rounded: in its windows, in where it's to stop, or in the cost of
   keeping a ship that no later tide can take.
-- With no later tides, a ship that can't sail full on any tide waits until its usual cost covers the
-  cargo forgone. To send it, the planner gives later tides, lowers its `full_cargo` and `full_draft`,
-  or raises the weights.
+- With no later tides, a ship whose loader is running, but that can't sail full on any tide, waits
+  until its usual cost covers the cargo forgone. To send it, the planner gives later tides, reports
+  its loader as finished, lowers its `full_cargo` and `full_draft`, or raises the weights.
 - The plan says where a ship that stays should stop loading only if the request has later tides.
 - A ship that's only too slow for the later tides is told to stop at its lightest cargo, since there
   will be a fresh plan before it gets there.

@@ -71,7 +71,12 @@ pub fn cheapest(request: Request, later: [DraftTable], vessel: Ship) -> Keeping 
   claim result.is_cheapest(request, vessel)
 
   usual_cost = request.weights.usual_cost(vessel)
-  if later.is_empty() { return Keeping { cost: usual_cost, sailing: none } }
+  if later.is_empty() {
+    // A ship that waits is taken to leave full, unless no more ore is coming.
+    is_finished = vessel.loading.tonnes_per_hour == 0
+    lacking = if is_finished { vessel.full_cargo - vessel.loading.tonnes } else { 0 }
+    return Keeping { cost: usual_cost + lacking, sailing: none }
+  }
 
   // Until a tide can take it, the ship is priced as leaving at its lightest after the last one.
   var best = Keeping {

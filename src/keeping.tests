@@ -17,6 +17,13 @@ test "with no later tides, keeping a ship has its usual cost" {
   expect kept(Ship { ..deep_ship(), ships_waiting: 2 }, []) == (7000, none)
 }
 
+test "a ship with no more ore coming costs what it lacks too, and that's counted once" {
+  var vessel = loaded_ship("a", "x", 17.00)
+  vessel.loading.tonnes = 94_000
+  expect kept(vessel, []) == (3000 + 6000, none)
+  expect kept(vessel, [0]).0 == 3000 + 6000
+}
+
 test "a later sailing is the fullest, at the earliest minute that allows its cargo" {
   expect kept(loaded_ship("a", "x", 17.00), [0]) == (3000, (745 + 200, 100_000))
   expect kept(deep_ship(), [10]) == (4000, (745 + 270, 99_000))

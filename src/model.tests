@@ -209,7 +209,11 @@ fn later_sailing(request: Request, vessel: Ship) -> LaterSailing? {
 }
 
 fn cost_of_keeping(request: Request, vessel: Ship) -> Int {
-  if request.later_tides.is_empty() { return usual_cost(request, vessel) }
+  if request.later_tides.is_empty() {
+    if vessel.loading.tonnes_per_hour != 0 { return usual_cost(request, vessel) }
+    return usual_cost(request, vessel) + vessel.full_cargo - vessel.loading.tonnes
+  }
+
   if later_sailing(request, vessel) is some(later) { return later.price }
   usual_cost(request, vessel) * (request.later_tides.size + 1)
     + vessel.full_cargo

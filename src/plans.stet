@@ -90,6 +90,7 @@ pub fn plan(request: Request, effort: Effort = search.default_effort) -> Plan {
 
   solution = award_departures(request, drafts, kept, ready, effort)
   (sailing_order, cargo_forgone) = send_off(request, drafts, ready, solution.awards, edit ships)
+  proof waiting_needs_loader(request, ships)
   exporters = settle(request, ships)
   Plan { sailing_order, cargo_forgone, is_best: solution.is_best, ships, exporters }
 }

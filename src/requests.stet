@@ -45,11 +45,18 @@ internal spec fn Request.is_worth_sailing(self, vessel: Ship, cargo: Int) -> Boo
 }
 
 // Whether every way to keep the ship costs this much or more. It could make any sailing on any
-// later tide with a rounded cargo, or leave at its lightest on the tide after the last.
+// later tide with a rounded cargo, or leave at its lightest on the tide after the last. With no
+// later tides, it leaves on the next with all that its loader will give it.
 internal spec fn Request.keeping_costs_at_least(self, vessel: Ship, tonnes: Int) -> Bool {
   opaque
   if @later_tides.is_empty() {
-    return tonnes <= @weights.price(vessel, 1, vessel.full_cargo)
+    most = if vessel.loading.tonnes_per_hour > 0 {
+      vessel.full_cargo
+    } else {
+      vessel.loading.tonnes
+    }
+
+    return tonnes <= @weights.price(vessel, 1, most)
   }
 
   lightest = max(vessel.minimum_cargo, vessel.loading.tonnes)

@@ -4,7 +4,8 @@ import ./units { Depth, Minutes, Time, Tonnes }
 // A loader pours in batches, so it stops at a multiple of this many tonnes.
 pub type Step = Int where 1 <= it <= 10_000
 
-// The latest report from the berth. For a ship that has finished, `time` is when it did.
+// The latest report from the berth. For a ship that has finished, `time` is when it did. A rate of
+// 0 means that no more ore is coming.
 pub data Loading { tonnes: Tonnes, time: Time, tonnes_per_hour: Tonnes = 0, step: Step = 1 }
 
 // Whether this cargo can be aboard by this minute, going by the report.

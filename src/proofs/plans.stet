@@ -38,3 +38,9 @@ proof fn ready_ships_sail_or_are_passed_over(
     == sailed_count(ships, exporter)
       + ships.count(entry => entry.exporter == exporter.name and entry.outcome is :passed_over(_))
 }
+
+// Every way to keep a ship that will get no more ore forgoes what it lacks now.
+proof fn waiting_needs_loader(request: Request, ships: [ShipPlan]) {
+  require accounts_for_ships(request, ships)
+  claim waits_only_for_loaders(request, ships)
+}

@@ -33,3 +33,17 @@ test "a ship whose loader is running, however slowly, still waits for its cargo"
   request.ships[0].loading.tonnes_per_hour = 1
   expect slots.plan(request).ships[0].outcome is :waits_for_cargo(_)
 }
+
+test "a loaded ship isn't held while the channel is free" {
+  var request = morning()
+  request.ships[2].full_draft = 16.50
+  request.ships[4].full_draft = 16.00
+  request.ships[6].full_draft = 15.50
+  request.ships[6].loading.tonnes = 150_000
+  plan = slots.plan(request)
+  expect plan.is_best and plan.sailing_order.size == 6 and plan.cargo_forgone == 0
+  expect plan.ships[3].outcome is :passed_over(_) and plan.exporters[1].owed == 0.800
+
+  (petrel, osprey) = (sailing_of(plan.ships[2]), sailing_of(plan.ships[6]))
+  expect clock(petrel.departs) <= "06:40" and clock(osprey.departs) <= "09:31"
+}

@@ -415,6 +415,22 @@ test "with any effort, no ship stays if the channel is free when it's willing to
   }
 }
 
+test "with any effort, no ship could leave sooner with as much cargo and no other ship moved" {
+  for request in small_ports() + every_way(from_to(0, 299), crowded_port) {
+    (all, gap) = (choices(request), request.conditions.channel.gap_minutes)
+    for effort in [1, 500, search.default_effort] {
+      schedule = planned(request, plans.plan(request, effort))
+      for given in schedule {
+        others = schedule.filter(other => other.ship != given.ship)
+        for sooner in all.filter(each => each.ship == given.ship and each.minute < given.minute) {
+          expect sooner.gain < given.gain
+            or others.any(other => (other.minute - sooner.minute).abs() < gap)
+        }
+      }
+    }
+  }
+}
+
 fn minutes_in(found: [Window]) -> List<Int> {
   found.flat_map(window => from_to(window.opens.minute, window.closes.minute))
 }

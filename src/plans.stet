@@ -58,6 +58,9 @@ pub fn plan(request: Request, effort: Effort = search.default_effort) -> Plan {
     leaves_no_opening(request, result.ships)
   }
 
+  // No ship that sails could leave sooner with as much cargo and no other ship moved.
+  claim if succeeds { holds_no_ship(request, result.ships) }
+
   // Priority is earned only for a ready ship that's passed over, and by the amount that's due.
   claim if succeeds {
     only_passed_over_earn(request.exporters, result.exporters, result.ships)

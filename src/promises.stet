@@ -163,6 +163,32 @@ spec fn is_channel_taken(ships: [ShipPlan], minute: Int, gap: Int) -> Bool {
   }
 }
 
+// Whether each earlier minute at which a ship that sails could have left, with at least as much
+// cargo, is within the gap of another ship that sails.
+pub spec fn holds_no_ship(request: Request, ships: [ShipPlan]) -> Bool {
+  gap = request.conditions.channel.gap_minutes
+  ships.size == request.ships.size and every at, vessel in request.ships {
+    if ships[at].outcome is :sails(sailing) {
+      every minute: Int {
+        if minute < sailing.departs.minute and can_carry(request, vessel, sailing.cargo, minute) {
+          any other, entry in ships {
+            other != at
+              and entry.outcome is :sails(near)
+              and (near.departs.minute - minute).abs() < gap
+          }
+        }
+      }
+    }
+  }
+}
+
+// Whether the ship could leave at this minute with this much or more.
+spec fn can_carry(request: Request, vessel: Ship, tonnes: Int, minute: Int) -> Bool {
+  any cargo: Tonnes {
+    cargo >= tonnes and request.conditions.can_sail(vessel, cargo, minute)
+  }
+}
+
 // Whether the names are those of the ships that sail, once each, from the first to leave to the
 // last.
 pub spec fn is_sailing_order(names: [Text], ships: [ShipPlan]) -> Bool {

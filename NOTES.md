@@ -31,6 +31,7 @@
 14. With every step 1 or left out, the plan is exactly what it would be with no rounding to steps.
 15. No request makes the command panic.
 16. No ship waits for cargo that isn't coming.
+17. At any effort, no ship that sails could leave sooner with as much cargo and no other ship moved.
 
 ## Other rules
 - Shares, blocked berths and cargo are all priced in tonnes of cargo, by weights that the planner
@@ -69,9 +70,10 @@
   will be a fresh plan before it gets there.
 - With later tides but no ships, the printed plan has no "Later tides", as it has no "Windows".
 - Of two orders that are worth the same, the one with more ships wins. Any other tie goes the same
-  way each time for the same request. The best order's ships leave as early as its worth allows.
-- If the search is cut short, any opening that it left goes to the ship that adds most, and no other
-  ship is moved to make room.
+  way each time for the same request. If two ships could move up to the same free minute, the one
+  that the search had leaving first gets it.
+- If the search is cut short, any opening that it left goes to the ship that adds most, before any
+  ship moves up into it. So does any that's left by ships moving up. No ship is delayed to make room.
 - What an exporter is due is rounded down to a thousandth of a departure, and what its priority adds
   to a departure's worth is rounded down to a tonne.
 - Priority doesn't expire. An exporter with a share of 0 never earns any, and its ships compete on

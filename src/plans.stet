@@ -119,6 +119,7 @@ fn send_off(
   claim result.0.size == awards.size and is_sailing_order(result.0, ships)
   claim result.1 == total_forgone(ships)
   claim if fills_channel(request, ready, awards) { leaves_no_opening(request, ships) }
+  claim if are_soonest(request, ready, awards) { holds_no_ship(request, ships) }
 
   var sailing_order = List<Text>(), cargo_forgone = 0
   for done, award in awards {
@@ -150,6 +151,7 @@ fn send_off(
     departure_of(name, ships) == request.conditions.opens.minute + awards[turn].minute
   }
 
+  proof soonest_awards_hold_no_ship(request, ready, awards, ships)
   (sailing_order, cargo_forgone)
 }
 
@@ -180,6 +182,7 @@ fn award_departures(
   }
 
   claim can_grant(request, ready, result.awards)
+  claim are_soonest(request, ready, result.awards)
   claim if request.max_departures is some(limit) { result.awards.size <= limit }
   claim request.max_departures == result.awards.size or fills_channel(request, ready, result.awards)
 
@@ -225,6 +228,17 @@ fn bid_for(request: Request, drafts: DraftTable, vessel: Ship, cost_of_keeping: 
   claim every minute: Int {
     (result.worths.get(minute) is some(some(_)))
       == is_willing(request, vessel, request.conditions.opens.minute + minute)
+  }
+
+  // A minute at which it can carry as much is worth as much.
+  claim every awarded, worth in result.worths {
+    every minute: Int {
+      opens = request.conditions.opens.minute
+      if worth is some(least)
+          and carries_as_much(request, vessel, opens + minute, opens + awarded) {
+        result.worths.get(minute) is some(some(other)) and other >= least
+      }
+    }
   }
 
   Bid {

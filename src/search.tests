@@ -48,6 +48,15 @@ test "an opening goes to the ship that adds most, at the first minute at which i
     == [first, Award { bid: 2, minute: 40 }, Award { bid: 3, minute: 99 }]
 }
 
+test "a ship moves ahead of others if it's worth as much there, and the next takes its place" {
+  var rising = bid(0, 0, 99, 5)
+  rising.worths[0] = 4
+  problem = contest([bid(0, 31, 31, 1), rising, bid(0, 40, 99, 1)])
+  awards = [(0, 31), (1, 61), (2, 91)].map(((bid, minute)) => Award { bid, minute })
+  expect problem.bring_forward(awards).map(award => (Int(award.bid), award.minute))
+    == [(1, 1), (0, 31), (2, 61)]
+}
+
 type Small = Int where 0 <= it <= 5
 
 data Drawn { is_second_exporter: Bool, worths: [Small?; 7] }

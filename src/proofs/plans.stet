@@ -28,6 +28,70 @@ spec fn fills_channel(request: Request, ready: [Int], awards: [Award]) -> Bool {
   }
 }
 
+// Whether each earlier minute at which a ship could carry as much is within the gap of another's
+// award.
+spec fn are_soonest(request: Request, ready: [Int], awards: [Award]) -> Bool {
+  (opens, gap) = (request.conditions.opens.minute, request.conditions.channel.gap_minutes)
+  every award in awards {
+    ready.get(award.bid) is some(ship)
+      and request.ships.get(ship) is some(vessel)
+      and every minute: Int {
+        if minute < award.minute
+            and carries_as_much(request, vessel, opens + minute, opens + award.minute) {
+          any other in awards {
+            other.bid != award.bid and (other.minute - minute).abs() < gap
+          }
+        }
+      }
+  }
+}
+
+// Whether the ship could leave at this minute with as much as it has if it leaves at `awarded`.
+spec fn carries_as_much(request: Request, vessel: Ship, minute: Int, awarded: Int) -> Bool {
+  opaque
+  any cargo: Tonnes {
+    request.conditions.is_rounded_cargo(vessel, awarded, cargo)
+      and can_carry(request, vessel, cargo, minute)
+  }
+}
+
+proof fn soonest_awards_hold_no_ship(
+  request: Request,
+  ready: [Int],
+  awards: [Award],
+  ships: [ShipPlan],
+) {
+  require accounts_for_ships(request, ships), ready.all_distinct(at => at)
+  require every award in awards {
+    ready.get(award.bid) is some(at)
+      and ships.get(at)?.outcome is some(:sails(sailing))
+      and sailing.departs.minute == request.conditions.opens.minute + award.minute
+  }
+
+  require every at, entry in ships {
+    if entry.outcome is :sails(_) {
+      any award in awards { ready.get(award.bid) == at }
+    }
+  }
+
+  claim if are_soonest(request, ready, awards) { holds_no_ship(request, ships) }
+
+  prove every at, vessel in request.ships {
+    if ships[at].outcome is :sails(sailing) {
+      request.conditions.is_rounded_cargo(vessel, sailing.departs.minute, sailing.cargo)
+    }
+  }
+
+  prove every at, vessel in request.ships {
+    every minute: Int {
+      if ships[at].outcome is :sails(sailing)
+          and can_carry(request, vessel, sailing.cargo, minute) {
+        carries_as_much(request, vessel, minute, sailing.departs.minute)
+      }
+    }
+  }
+}
+
 proof fn ready_ships_sail_or_are_passed_over(
   request: Request,
   ships: [ShipPlan],

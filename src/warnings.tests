@@ -1,0 +1,52 @@
+// Plans the example with loads that the planner has to be warned about.
+import slots { Request }
+import ./example { alone, clock, sailing_of }
+import ./samples { later_tide, lower_by }
+import ./slots/report
+
+// The lines of the printed plan's last section, if that's its warnings.
+fn printed_warnings(request: Request) -> List<Text> {
+  printed = report.text(slots.plan(request), request.conditions.opens)
+  (_, some(section)) = printed.cut_text("\n\nWarnings\n") else return []
+  section.lines().map(line => "{line}")
+}
+
+// The water takes 198,100 t at most, so the only multiple of her step is below her minimum.
+fn dunlin_between_steps() -> Request {
+  var request = alone("Cape Dunlin")
+  request.ships[0].minimum_cargo = 198_050
+  request.ships[0].loading.step = 1000
+  request.weights.waiting = 4000
+  request.conditions.tide = later_tide(request.conditions, 0, 60).tide
+  request
+}
+
+// She's given no departure, and has one later tide, lower by this many centimetres.
+fn dunlin_staying(drop: Int) -> Request {
+  request = dunlin_between_steps()
+  Request { ..request, max_departures: 0, later_tides: lower_by(request.conditions, [drop]) }
+}
+
+const dunlin_off_step =
+  "Cape Dunlin must stop at exactly 198,050 t, which isn't a multiple of its step."
+
+test "a ship that sails with a cargo that its loader can't hit has a warning" {
+  dunlin = sailing_of(slots.plan(dunlin_between_steps()).ships[0])
+  expect clock(dunlin.departs) == "08:29" and dunlin.cargo == 198_050
+  expect printed_warnings(dunlin_between_steps()) == [dunlin_off_step]
+}
+
+test "a stop that's a multiple of the step, or is aboard already, has no warning" {
+  (minimum, aboard) = each((198_000, 168_000), (198_050, 198_050))
+  var request = dunlin_between_steps()
+  request.ships[0].minimum_cargo = minimum
+  request.ships[0].loading.tonnes = aboard
+  expect sailing_of(slots.plan(request).ships[0]).cargo == minimum
+  expect printed_warnings(request).is_empty()
+}
+
+test "a ship that no later tide can take is still warned of a stop that its loader can't hit" {
+  entry = slots.plan(dunlin_staying(50)).ships[0]
+  expect entry.stop_loading_at == 198_050 and entry.later_sailing is none
+  expect printed_warnings(dunlin_staying(50)) == [dunlin_off_step]
+}

@@ -47,6 +47,7 @@ pub type Loading = ship.Loading
 pub type Plan = plans.Plan
 pub type ShipPlan = prospects.ShipPlan
 pub type Outcome = prospects.Outcome
+pub type Warning = prospects.Warning
 pub type Sailing = sailings.Sailing
 pub type Window = windows.Window
 

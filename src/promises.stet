@@ -2,13 +2,15 @@
 // would change both.
 part of plans
 
-// Whether each ship has one entry, which has its windows and an outcome that's true of it.
+// Whether each ship has one entry, which has its windows, an outcome that's true of it, and the
+// warnings that apply.
 pub spec fn accounts_for_ships(request: Request, ships: [ShipPlan]) -> Bool {
   ships.size == request.ships.size and every at, vessel in request.ships {
     ships[at].describes(request.conditions, vessel)
       and ships[at].outcome.is_sound(request.conditions, vessel)
       and ships[at].outcome.is_justified(request, vessel)
       and ships[at].looks_ahead(request, vessel)
+      and ships[at].warns(vessel)
   }
 }
 

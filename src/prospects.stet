@@ -14,6 +14,10 @@ pub type Outcome =
   | not_loaded  // It can't be at the channel with its minimum before the channel closes.
   | too_deep  // Once it's loaded, there's never enough water.
 
+// A risk in loading a ship as the plan says. It changes no decision or figure.
+pub type Warning =
+  | off_step  // Its loader has to stop short of full, at a cargo that isn't a multiple of its step.
+
 pub data ShipPlan {
   name: Text,
   exporter: Text,
@@ -25,6 +29,7 @@ pub data ShipPlan {
   cost_of_keeping: Int? = none,  // in tonnes
   later_sailing: Sailing? = none,  // if it stays, and a later tide can take it. It isn't a booking.
   stop_loading_at: Tonnes? = none,  // if it stays
+  warnings: List<Warning> = [],  // in the order of Warning's cases
 }
 
 // Whether the sailing in this outcome, if it has one, is one that the ship could make.
@@ -93,6 +98,21 @@ internal spec fn ShipPlan.looks_ahead(self, request: Request, vessel: Ship) -> B
       == (@later_sailing?.cargo else max(vessel.minimum_cargo, vessel.loading.tonnes))
 }
 
+// Whether this entry has each warning just when it applies, once, and in order.
+internal spec fn ShipPlan.warns(self, vessel: Ship) -> Bool {
+  opaque
+  stop: Tonnes? = if @outcome is :sails(sailing) { sailing.cargo } else { @stop_loading_at }
+  is_off_step = stop is some(tonnes)
+    and vessel.loading.tonnes < tonnes < vessel.full_cargo
+    and tonnes.floor_mod(vessel.loading.step) != 0
+
+  match @warnings {
+    [] => not is_off_step
+    [:off_step] => is_off_step
+    else => false
+  }
+}
+
 // Returns the ship's windows, and what becomes of it if it's given no departure.
 pub fn assess(request: Request, drafts: DraftTable, vessel: Ship, kept: Keeping) -> ShipPlan {
   proved require drafts.conditions == request.conditions, kept.is_cheapest(request, vessel)
@@ -100,6 +120,7 @@ pub fn assess(request: Request, drafts: DraftTable, vessel: Ship, kept: Keeping)
   claim result.outcome is not :sails(_) and result.outcome.is_sound(drafts.conditions, vessel)
   claim result.outcome.is_justified(request, vessel)
   claim result.looks_ahead(request, vessel)
+  claim result.warns(vessel)
 
   has_later_tides = not request.later_tides.is_empty()
   ShipPlan {

@@ -1,11 +1,7 @@
 # Notes
 
 ## Open questions about the spec
-1. What should a ship carry when rounding down to its step would take it below its contract minimum,
-   or below what's already aboard? Rules 3, 4 and 12 forbid that, so the plan stops it at its lightest
-   cargo, though that may not be a multiple of the step, and the loader may not be able to hit it.
-   The other way is to hold the ship until it can carry the next multiple. That could take away its
-   only sailing, while its windows still said that it could go.
+None.
 
 ## Rules that must always hold
 1. No ship has less than the required clearance under it, anywhere in the channel, at any moment of
@@ -32,6 +28,8 @@
 15. No request makes the command panic.
 16. No ship waits for cargo that isn't coming.
 17. At any effort, no ship that sails could leave sooner with as much cargo and no other ship moved.
+18. A ship has each warning just when README.md's rule for it applies. Warnings change no decision
+    or figure, nor the exit code.
 
 ## Other rules
 - Shares, blocked berths and cargo are all priced in tonnes of cargo, by weights that the planner
@@ -60,6 +58,8 @@
 - Rounding favours safety: the tide is rounded down to a centimetre, a draft up to a centimetre, and
   cargo down to the ship's step. `loaded_by` is rounded up to a minute, so the loader has to stop at
   `cargo`, and not at that time.
+- A ship that rounding would take below its lightest cargo stops at its lightest, with the warning
+  `off_step`. It isn't held for the next multiple, which could take away its only sailing.
 - A ship's lightest cargo is never rounded: in its windows, in where it's to stop, or in the cost of
   keeping a ship that no later tide can take.
 - With no later tides, a ship whose loader is running, but that can't sail full on any tide, waits

@@ -123,6 +123,7 @@ pub fn assess(request: Request, drafts: DraftTable, vessel: Ship, kept: Keeping)
   claim result.warns(vessel)
 
   has_later_tides = not request.later_tides.is_empty()
+  stop = kept.sailing?.cargo else vessel.lightest_cargo()
   ShipPlan {
     name: vessel.name,
     exporter: vessel.exporter,
@@ -132,12 +133,19 @@ pub fn assess(request: Request, drafts: DraftTable, vessel: Ship, kept: Keeping)
     outcome: reason_to_stay(drafts, vessel, kept.cost),
     cost_of_keeping: if has_later_tides { kept.cost } else { none },
     later_sailing: kept.sailing,
-    stop_loading_at: if has_later_tides {
-      kept.sailing?.cargo else vessel.lightest_cargo()
-    } else {
-      none
-    },
+    stop_loading_at: if has_later_tides { stop } else { none },
+    warnings: if has_later_tides { warnings_for(vessel, stop) } else { [] },
   }
+}
+
+// Returns the warnings for a ship whose loader is to stop at this cargo.
+pub fn warnings_for(vessel: Ship, stop: Tonnes) -> List<Warning> {
+  var warnings = List<Warning>()
+  if vessel.loading.tonnes < stop < vessel.full_cargo and stop % vessel.loading.step != 0 {
+    warnings.push(:off_step)
+  }
+
+  warnings
 }
 
 fn reason_to_stay(drafts: DraftTable, vessel: Ship, cost_of_keeping: Int) -> Outcome {

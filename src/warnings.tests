@@ -1,5 +1,6 @@
 // Plans the example with loads that the planner has to be warned about.
-import slots { Request }
+import json
+import slots { Plan, Request }
 import ./example { alone, clock, sailing_of }
 import ./samples { later_tide, lower_by }
 import ./slots/report
@@ -49,4 +50,18 @@ test "a ship that no later tide can take is still warned of a stop that its load
   entry = slots.plan(dunlin_staying(50)).ships[0]
   expect entry.stop_loading_at == 198_050 and entry.later_sailing is none
   expect printed_warnings(dunlin_staying(50)) == [dunlin_off_step]
+}
+
+test "a ship's name can't add a line to the warnings" {
+  var request = dunlin_between_steps()
+  request.ships[0].name = "Cape\nDunlin"
+  expect printed_warnings(request) == [dunlin_off_step.replace("Cape ", "Cape\u{fffd}")]
+}
+
+test "an entry in JSON always has its warnings, and one from before there were any still reads" {
+  expect json.encode(slots.plan(dunlin_between_steps())).contains(`"warnings":["off_step"]`)
+
+  plan = slots.plan(alone("Cape Dunlin"))
+  (head, some(tail)) = json.encode(plan).cut_text(`,"warnings":[]`) else panic("there's no list")
+  expect json.decode_strict<Plan>("{head}{tail}") == plan
 }

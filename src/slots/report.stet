@@ -1,5 +1,5 @@
 // A plan as text, for a person to read.
-import slots { Outcome, Plan, Sailing, Time, Window }
+import slots { Outcome, Plan, Sailing, ShipPlan, Time, Warning, Window }
 import unicode
 
 // Times are on the clock of `opens`, and have their date only if it's another day.
@@ -16,6 +16,10 @@ pub fn text(plan: Plan, opens: Time) -> Text {
 
   if not plan.ships.is_empty() { sections.push("Windows\n{window_table(plan, opens)}") }
   if not plan.exporters.is_empty() { sections.push("Priority for later tides\n{priority(plan)}") }
+  if plan.ships.any(entry => not entry.warnings.is_empty()) {
+    sections.push("Warnings\n{warnings(plan)}")
+  }
+
   sections.join("\n")
 }
 
@@ -105,6 +109,27 @@ fn priority(plan: Plan) -> Text {
   var rows: List<List<Text>> = [["exporter", "departures owed"]]
   for exporter in plan.exporters { rows.push([exporter.name, "{exporter.owed}"]) }
   unicode.format_table(rows, [:left, :right])
+}
+
+// It's a table of one column, so that a name can't break a line here any more than in the others.
+fn warnings(plan: Plan) -> Text {
+  var rows = List<List<Text>>()
+  for entry in plan.ships {
+    for warning in entry.warnings { rows.push([sentence(entry, warning)]) }
+  }
+
+  unicode.format_table(rows, [])
+}
+
+fn sentence(entry: ShipPlan, warning: Warning) -> Text {
+  stop = tonnes(match entry.outcome {
+    :sails(sailing) => sailing.cargo
+    else => entry.stop_loading_at else panic("a ship that has a warning has a stop")
+  })
+
+  match warning {
+    :off_step => "{entry.name} must stop at exactly {stop}, which isn't a multiple of its step."
+  }
 }
 
 fn spans(found: [Window], opens: Time) -> Text {

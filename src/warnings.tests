@@ -1,7 +1,7 @@
 // Plans the example with loads that the planner has to be warned about.
 import json
 import slots { Plan, Request }
-import ./example { alone, clock, sailing_of }
+import ./example { alone, clock, looking_ahead, sailing_of }
 import ./samples { later_tide, lower_by }
 import ./slots/report
 
@@ -64,4 +64,39 @@ test "an entry in JSON always has its warnings, and one from before there were a
   plan = slots.plan(alone("Cape Dunlin"))
   (head, some(tail)) = json.encode(plan).cut_text(`,"warnings":[]`) else panic("there's no list")
   expect json.decode_strict<Plan>("{head}{tail}") == plan
+}
+
+fn one_chance(name: Str, tonnes: Str) -> Text {
+  "{name} has one chance: at {tonnes} t, no other later tide given can take it."
+}
+
+test "a later sailing on the last tide given is a last chance, which comes after off_step" {
+  entry = slots.plan(dunlin_staying(0)).ships[0]
+  expect entry.stop_loading_at == 198_050
+  expect entry.later_sailing is some(later) and clock(later.departs) == "20:54"
+  expect printed_warnings(dunlin_staying(0))
+    == [dunlin_off_step, one_chance("Cape Dunlin", "198,050")]
+}
+
+test "as the tides fall, each ship that could be trapped by loading as told has a warning" {
+  expect printed_warnings(looking_ahead([35, 70])) == [
+    one_chance("Ore Petrel", "176,000"),
+    one_chance("Pacific Tern", "180,000"),
+    one_chance("Bulk Osprey", "180,385"),
+  ]
+}
+
+test "a ship has a second chance only if another tide can take all that it's told to load" {
+  request = looking_ahead([35, 35])
+  expect not report.text(slots.plan(request), request.conditions.opens).contains("Warnings")
+  expect printed_warnings(looking_ahead([35, 36])) == [one_chance("Bulk Osprey", "180,385")]
+}
+
+test "a second chance needn't be on the next tide, and a lighter sailing before is none" {
+  expect printed_warnings(looking_ahead([35, 200, 35])).is_empty()
+
+  var request = alone("Bulk Osprey")
+  request.later_tides = lower_by(request.conditions, [70, 70, 0])
+  request.weights.waiting = 0
+  expect printed_warnings(request) == [one_chance("Bulk Osprey", "181,000")]
 }

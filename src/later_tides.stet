@@ -22,6 +22,11 @@ internal spec fn LaterTide.can_sail(
     and channel.is_clear(@tide, minute, vessel.draft_in_cm(cargo))
 }
 
+// Whether it could leave with this cargo at any minute of the tide.
+internal spec fn LaterTide.can_take(self, channel: Channel, vessel: Ship, cargo: Int) -> Bool {
+  any minute: Int { @can_sail(channel, vessel, cargo, minute) }
+}
+
 // Whether these are the conditions on this tide, with the channel and the clock of the `current`
 // one.
 internal spec fn LaterTide.has_conditions(

@@ -5,6 +5,7 @@ import ./channel { Channel, Reach }
 import ./exhaustive
 import ./later_tides { LaterTide }
 import ./plans { Plan }
+import ./prospects { Warning }
 import ./requests { Request, Weights }
 import ./samples { reading }
 import ./search
@@ -533,4 +534,40 @@ test "each ship has the cost of keeping and the later sailing that trying everyt
   }
 
   expect seen.size == 5 and seen.all((_, count) => count >= 30)
+}
+
+fn warnings(request: Request, vessel: Ship, sailing_cargo: Int?) -> List<Warning> {
+  later = if sailing_cargo is none { later_sailing(request, vessel) } else { none }
+  if sailing_cargo is none and request.later_tides.is_empty() { return [] }
+
+  var found = List<Warning>()
+  stop = sailing_cargo else later?.cargo else lightest(vessel)
+  if stop > vessel.loading.tonnes and stop < vessel.full_cargo and stop % vessel.loading.step != 0 {
+    found.push(:off_step)
+  }
+
+  own = later else return found
+  for at, other in request.later_tides {
+    for minute in other.opens.minute..=other.closes.minute {
+      if at + 1 != own.number and can_sail_on(other.tide, request, vessel, minute, stop) {
+        return found
+      }
+    }
+  }
+
+  found + [:last_chance]
+}
+
+test "each ship has the warnings that trying every other later tide gives" {
+  var seen = Map<Text, Int>()
+  for request in small_ports() {
+    for at, entry in plans.plan(request).ships {
+      cargo: Int? = if entry.outcome is :sails(sailing) { sailing.cargo } else { none }
+      expect entry.warnings == warnings(request, request.ships[at], cargo)
+      seen.increment("{cargo is none} {entry.later_sailing is none} {entry.warnings}")
+    }
+  }
+
+  // Each ship sails or has no later sailing, with off_step or without, or has one and any warnings.
+  expect seen.size == 8 and seen.all((_, count) => count >= 20)
 }

@@ -10,7 +10,7 @@ pub spec fn accounts_for_ships(request: Request, ships: [ShipPlan]) -> Bool {
       and ships[at].outcome.is_sound(request.conditions, vessel)
       and ships[at].outcome.is_justified(request, vessel)
       and ships[at].looks_ahead(request, vessel)
-      and ships[at].warns(vessel)
+      and ships[at].warns(request, vessel)
   }
 }
 

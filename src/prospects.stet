@@ -17,6 +17,7 @@ pub type Outcome =
 // A risk in loading a ship as the plan says. It changes no decision or figure.
 pub type Warning =
   | off_step  // Its loader has to stop short of full, at a cargo that isn't a multiple of its step.
+  | last_chance  // It stays, and just the tide of its later sailing can take it at that cargo.
 
 pub data ShipPlan {
   name: Text,
@@ -99,16 +100,20 @@ internal spec fn ShipPlan.looks_ahead(self, request: Request, vessel: Ship) -> B
 }
 
 // Whether this entry has each warning just when it applies, once, and in order.
-internal spec fn ShipPlan.warns(self, vessel: Ship) -> Bool {
+internal spec fn ShipPlan.warns(self, request: Request, vessel: Ship) -> Bool {
   opaque
   stop: Tonnes? = if @outcome is :sails(sailing) { sailing.cargo } else { @stop_loading_at }
   is_off_step = stop is some(tonnes)
     and vessel.loading.tonnes < tonnes < vessel.full_cargo
     and tonnes.floor_mod(vessel.loading.step) != 0
 
+  is_last_chance =
+    @later_sailing is some(later) and not request.has_two_chances(vessel, later.cargo)
   match @warnings {
-    [] => not is_off_step
-    [:off_step] => is_off_step
+    [] => not is_off_step and not is_last_chance
+    [:off_step] => is_off_step and not is_last_chance
+    [:last_chance] => not is_off_step and is_last_chance
+    [:off_step, :last_chance] => is_off_step and is_last_chance
     else => false
   }
 }
@@ -120,7 +125,7 @@ pub fn assess(request: Request, drafts: DraftTable, vessel: Ship, kept: Keeping)
   claim result.outcome is not :sails(_) and result.outcome.is_sound(drafts.conditions, vessel)
   claim result.outcome.is_justified(request, vessel)
   claim result.looks_ahead(request, vessel)
-  claim result.warns(vessel)
+  claim result.warns(request, vessel)
 
   has_later_tides = not request.later_tides.is_empty()
   stop = kept.sailing?.cargo else vessel.lightest_cargo()

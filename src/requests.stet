@@ -77,6 +77,17 @@ internal spec fn Request.is_cost_of_keeping(self, vessel: Ship, cost: Int) -> Bo
   every tonnes: Int { @keeping_costs_at_least(vessel, tonnes) == (tonnes <= cost) }
 }
 
+// Whether two of the later tides could each take the ship at this cargo, with the channel to
+// itself.
+internal spec fn Request.has_two_chances(self, vessel: Ship, cargo: Int) -> Bool {
+  opaque
+  any second, later in @later_tides {
+    later.can_take(@conditions.channel, vessel, cargo) and any first in 0..second {
+      @later_tides[first].can_take(@conditions.channel, vessel, cargo)
+    }
+  }
+}
+
 // The price of leaving with this cargo on the later tide that has this number.
 internal spec fn Weights.price(self, vessel: Ship, number: Int, cargo: Int) -> Int {
   (@waiting + @blocked_berth * vessel.ships_waiting) * number + vessel.full_cargo - cargo

@@ -129,6 +129,7 @@ fn sentence(entry: ShipPlan, warning: Warning) -> Text {
 
   match warning {
     :off_step => "{entry.name} must stop at exactly {stop}, which isn't a multiple of its step."
+    :last_chance => "{entry.name} has one chance: at {stop}, no other later tide given can take it."
   }
 }
 

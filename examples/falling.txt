@@ -36,3 +36,8 @@ exporter  departures owed
 Redrock             0.000
 Spinifex            0.200
 Mulga               0.200
+
+Warnings
+Ore Petrel has one chance: at 176,000 t, no other later tide given can take it.
+Pacific Tern has one chance: at 180,000 t, no other later tide given can take it.
+Bulk Osprey has one chance: at 180,385 t, no other later tide given can take it.

@@ -10,6 +10,8 @@ import ./windows { Conditions, DraftTable }
 pub data Keeping {
   cost: Int,  // in tonnes, so it's also the most that the ship will leave behind to sail now
   sailing: Sailing?,  // none if no later tide can take the ship
+  // whether there's a sailing, and no other later tide can take its cargo
+  is_last_chance: Bool = false,
 }
 
 // Whether the cost is the least that there is, and the sailing is the one that has that price. If
@@ -29,6 +31,11 @@ internal spec fn Keeping.is_cheapest(self, request: Request, vessel: Ship) -> Bo
         }
       }
     }
+}
+
+internal spec fn Keeping.knows_chances(self, request: Request, vessel: Ship) -> Bool {
+  @is_last_chance
+    == (@sailing is some(sailing) and not request.has_two_chances(vessel, sailing.cargo))
 }
 
 // Whether the ship could make this sailing on the later tide at this position, with these exact
@@ -68,7 +75,7 @@ pub fn cheapest(request: Request, later: [DraftTable], vessel: Ship) -> Keeping 
       each.has_conditions(request.conditions, later[at].conditions)
     }
 
-  claim result.is_cheapest(request, vessel)
+  claim result.is_cheapest(request, vessel) and result.knows_chances(request, vessel)
 
   usual_cost = request.weights.usual_cost(vessel)
   if later.is_empty() {
@@ -94,6 +101,13 @@ pub fn cheapest(request: Request, later: [DraftTable], vessel: Ship) -> Keeping 
       best.cost == unserved_cost and every done in 0..at { cannot_take(request, vessel, done) }
     }
 
+    invariant if best.sailing is some(found) {
+      (any done in 0..at { can_take(request, vessel, done, found.cargo) })
+        and best.is_last_chance == not can_take_twice(request, vessel, at, found.cargo)
+    } else {
+      not best.is_last_chance
+    }
+
     prove every minute: Int {
       every cargo: Tonnes {
         request.later_tides[at].can_sail(request.conditions.channel, vessel, cargo, minute)
@@ -103,7 +117,24 @@ pub fn cheapest(request: Request, later: [DraftTable], vessel: Ship) -> Keeping 
 
     sailing = sailings.fullest(drafts, vessel) else continue
     price = usual_cost * (at + 1) + sailing.forgone
-    if best.sailing is none or price < best.cost { best = Keeping { cost: price, sailing } }
+    prove can_take(request, vessel, at, sailing.cargo)
+    if best.sailing is some(found) and price >= best.cost {
+      prove vessel.is_stop(found.cargo) and found.cargo >= vessel.lightest_cargo()
+      prove if sailing.cargo >= found.cargo {
+        drafts.conditions.can_sail(vessel, found.cargo, sailing.departs.minute)
+      }
+
+      prove can_take(request, vessel, at, found.cargo) == (sailing.cargo >= found.cargo)
+      if sailing.cargo >= found.cargo { best.is_last_chance = false }
+    } else {
+      // No earlier tide can take this much, or it would have been as cheap.
+      prove every done in 0..at {
+        request.weights.price(vessel, done + 1, sailing.cargo) <= price
+      }
+
+      prove every done in 0..at { not can_take(request, vessel, done, sailing.cargo) }
+      best = Keeping { cost: price, sailing, is_last_chance: true }
+    }
   }
 
   proof least_price_is_cost(request, vessel, best)

@@ -143,7 +143,8 @@ fn send_off(
     ships[at].outcome = :sails(sailing)
     ships[at].later_sailing = none
     ships[at].stop_loading_at = none
-    ships[at].warnings = prospects.warnings_for(request.ships[at], sailing.cargo)
+    ships[at].warnings =
+      prospects.warnings_for(request.ships[at], sailing.cargo, is_last_chance: false)
     sailing_order.push(ships[at].name)
     cargo_forgone += sailing.forgone
   }

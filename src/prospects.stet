@@ -121,6 +121,7 @@ internal spec fn ShipPlan.warns(self, request: Request, vessel: Ship) -> Bool {
 // Returns the ship's windows, and what becomes of it if it's given no departure.
 pub fn assess(request: Request, drafts: DraftTable, vessel: Ship, kept: Keeping) -> ShipPlan {
   proved require drafts.conditions == request.conditions, kept.is_cheapest(request, vessel)
+  proved require kept.knows_chances(request, vessel)
   claim result.describes(drafts.conditions, vessel)
   claim result.outcome is not :sails(_) and result.outcome.is_sound(drafts.conditions, vessel)
   claim result.outcome.is_justified(request, vessel)
@@ -139,17 +140,18 @@ pub fn assess(request: Request, drafts: DraftTable, vessel: Ship, kept: Keeping)
     cost_of_keeping: if has_later_tides { kept.cost } else { none },
     later_sailing: kept.sailing,
     stop_loading_at: if has_later_tides { stop } else { none },
-    warnings: if has_later_tides { warnings_for(vessel, stop) } else { [] },
+    warnings: if has_later_tides { warnings_for(vessel, stop, kept.is_last_chance) } else { [] },
   }
 }
 
 // Returns the warnings for a ship whose loader is to stop at this cargo.
-pub fn warnings_for(vessel: Ship, stop: Tonnes) -> List<Warning> {
+pub fn warnings_for(vessel: Ship, stop: Tonnes, is_last_chance: Bool) -> List<Warning> {
   var warnings = List<Warning>()
   if vessel.loading.tonnes < stop < vessel.full_cargo and stop % vessel.loading.step != 0 {
     warnings.push(:off_step)
   }
 
+  if is_last_chance { warnings.push(:last_chance) }
   warnings
 }
 

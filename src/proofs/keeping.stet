@@ -24,6 +24,19 @@ spec fn cannot_take(request: Request, vessel: Ship, at: Int) -> Bool {
   }
 }
 
+spec fn can_take(request: Request, vessel: Ship, at: Int, cargo: Int) -> Bool {
+  request.later_tides.get(at) is some(later)
+    and later.can_take(request.conditions.channel, vessel, cargo)
+}
+
+// Whether two of the first `count` later tides can take the ship at this cargo.
+spec fn can_take_twice(request: Request, vessel: Ship, count: Int, cargo: Int) -> Bool {
+  any second in 0..count {
+    can_take(request, vessel, second, cargo)
+      and any first in 0..second { can_take(request, vessel, first, cargo) }
+  }
+}
+
 // A price that some way of keeping the ship has, and that none is below, is its cost of keeping.
 proof fn least_price_is_cost(request: Request, vessel: Ship, best: Keeping) {
   spec count = request.later_tides.size

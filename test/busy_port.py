@@ -117,6 +117,14 @@ def check(request, plan):
             for minute in range(minute_of(window["opens"]), minute_of(window["closes"]) + 1):
                 assert any(abs(minute - taken) < gap for taken in times), entry["name"]
 
+    # Nor does one that sails wait while an earlier minute of its full window is free.
+    for entry in plan["ships"]:
+        if (departs := departures.get(entry["name"])) is None:
+            continue
+        for window in entry["full_windows"]:
+            for minute in range(minute_of(window["opens"]), min(departs, minute_of(window["closes"]) + 1)):
+                assert any(abs(minute - taken) < gap for taken in times if taken != departs), entry["name"]
+
     for before, after in zip(request["exporters"], plan["exporters"], strict=True):
         if after["owed"] > before["owed"]:
             assert any(entry["exporter"] == before["name"] for entry in passed_over)

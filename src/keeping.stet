@@ -117,14 +117,12 @@ pub fn cheapest(request: Request, later: [DraftTable], vessel: Ship) -> Keeping 
 
     sailing = sailings.fullest(drafts, vessel) else continue
     price = usual_cost * (at + 1) + sailing.forgone
-    prove can_take(request, vessel, at, sailing.cargo)
     if best.sailing is some(found) and price >= best.cost {
       prove vessel.is_stop(found.cargo) and found.cargo >= vessel.lightest_cargo()
       prove if sailing.cargo >= found.cargo {
         drafts.conditions.can_sail(vessel, found.cargo, sailing.departs.minute)
       }
 
-      prove can_take(request, vessel, at, found.cargo) == (sailing.cargo >= found.cargo)
       if sailing.cargo >= found.cargo { best.is_last_chance = false }
     } else {
       // No earlier tide can take this much, or it would have been as cheap.

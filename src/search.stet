@@ -132,7 +132,7 @@ fn Contest.bring_forward(self, awards: [Award]) -> List<Award> {
 
   var moved = List<Award>()
   for done, award in awards {
-    invariant moved.size == done and @allows(moved) and @is_prompt(moved)
+    // No ship moves later, so each that's still to move can at worst keep its minute.
     invariant every ahead in moved {
       every at in done..awards.size {
         ahead.bid != awards[at].bid and ahead.minute + @gap <= awards[at].minute

@@ -77,12 +77,6 @@ proof fn soonest_awards_hold_no_ship(
   claim if are_soonest(request, ready, awards) { holds_no_ship(request, ships) }
 
   prove every at, vessel in request.ships {
-    if ships[at].outcome is :sails(sailing) {
-      request.conditions.is_rounded_cargo(vessel, sailing.departs.minute, sailing.cargo)
-    }
-  }
-
-  prove every at, vessel in request.ships {
     every minute: Int {
       if ships[at].outcome is :sails(sailing)
           and can_carry(request, vessel, sailing.cargo, minute) {

@@ -117,10 +117,16 @@ pub fn solve(contest: Contest, effort: Effort) -> Solution {
   is_best = contest.improve(edit leader, outlooks, min(quick_width, width))
     or contest.improve(edit leader, outlooks, width)
 
-  // Openings are filled first, so that no ship moves into one that another needs. If the search was
-  // cut short, moving ships may then leave new ones.
-  awards = contest.bring_forward(contest.fill_openings(leader.awards))
-  Solution { awards: contest.fill_openings(awards), is_best }
+  Solution { awards: contest.close_up(leader.awards), is_best }
+}
+
+// Openings are filled first, so that no ship moves into one that another needs. If the search was
+// cut short, moving ships may then leave new ones.
+fn Contest.close_up(self, take awards: List<Award>) -> List<Award> {
+  proved require @allows(awards)
+  claim @allows(result) and @is_full(result) and @is_prompt(result)
+
+  @fill_openings(@bring_forward(@fill_openings(awards)))
 }
 
 // Of orders with the same worth, the search may pick one that keeps a ship behind others for

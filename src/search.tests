@@ -57,6 +57,13 @@ test "a ship moves ahead of others if it's worth as much there, and the next tak
     == [(1, 1), (0, 31), (2, 61)]
 }
 
+test "a ship doesn't move into an opening that another needs, and one that it leaves is filled" {
+  (third_minute, expected) = each((0, [(2, 0), (0, 30), (1, 60)]), (70, [(1, 0), (0, 30), (2, 70)]))
+  problem = contest([bid(0, 30, 30, 1), bid(0, 0, 99, 1), bid(0, third_minute, third_minute, 1)])
+  awards = problem.close_up([Award { bid: 0, minute: 30 }, Award { bid: 1, minute: 60 }])
+  expect awards.map(award => (Int(award.bid), award.minute)) == expected
+}
+
 type Small = Int where 0 <= it <= 5
 
 data Drawn { is_second_exporter: Bool, worths: [Small?; 7] }

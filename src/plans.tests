@@ -1,5 +1,6 @@
 import time
-import ./samples { loaded_ship, loading_ship, open_from, reading, usual_weights }
+import ./example { entry_of, exporter }
+import ./samples { loaded_ship, loading_ship, open_from, owed, reading, usual_weights }
 import ./units
 import ./channel
 import ./later_tides
@@ -26,8 +27,6 @@ fn departures(request: Request) -> List<(Text, Int, Int)> {
   })
 }
 
-fn owed(proposal: Plan) -> Text { "{proposal.exporters.map(exporter => exporter.owed)}" }
-
 test "a port with no ships has an empty plan" {
   request = request_for([])
   expect plan(request) == Plan {
@@ -46,15 +45,15 @@ test "the deepest ship gets the top of the tide" {
 
 test "the larger share wins the only departure, and the other is owed" {
   proposal = plan(request_for([loaded_ship("b", "y", deep), loaded_ship("a", "x", deep)]))
-  expect proposal.sailing_order == ["a"] and owed(proposal) == "[0.000, 0.400]"
-  expect proposal.ships[0].outcome is :passed_over(_)
+  expect proposal.sailing_order == ["a"] and owed(proposal) == "x 0.000, y 0.400"
+  expect entry_of(proposal, "b").outcome is :passed_over(_)
 }
 
 test "priority that's owed outweighs a larger share" {
   var request = request_for([loaded_ship("a", "x", deep), loaded_ship("b", "y", deep)])
-  request.exporters[1].owed = 0.4
+  exporter(edit request, "y").owed = 0.4
   proposal = plan(request)
-  expect proposal.sailing_order == ["b"] and owed(proposal) == "[0.600, 0.000]"
+  expect proposal.sailing_order == ["b"] and owed(proposal) == "x 0.600, y 0.000"
 }
 
 test "a blocked berth outweighs a larger share" {
@@ -75,7 +74,7 @@ test "no ship is lightened below its minimum to make room" {
 
 test "no amount of priority sends a ship out lighter than waiting is worth" {
   var request = request_for([loading_ship("a", "x", 18.01, 80_000)])
-  request.exporters[0].owed = 1000
+  exporter(edit request, "x").owed = 1000
   expect plan(request).sailing_order.is_empty()
 }
 
@@ -86,7 +85,7 @@ test "a ship that isn't ready earns no priority" {
     loading_ship("b", "y", 18.01, 80_000),
   )
 
-  expect owed(plan(request_for([loaded_ship("a", "x", deep), unready]))) == "[0.000, 0.000]"
+  expect owed(plan(request_for([loaded_ship("a", "x", deep), unready]))) == "x 0.000, y 0.000"
 }
 
 test "a limit on departures holds though the channel has room" {

@@ -1,6 +1,7 @@
 // A small port for the tests, with numbers that are easy to work out by hand.
 import ./channel { Channel, Reach }
 import ./later_tides { LaterTide }
+import ./plans { Plan }
 import ./requests { Weights }
 import ./ship { Loading, Ship, Step }
 import ./tide { Reading, Tide }
@@ -87,3 +88,8 @@ pub fn lower_by(conditions: Conditions, drops: [Int]) -> List<LaterTide> {
 }
 
 pub const usual_weights = Weights { waiting: 3000, blocked_berth: 2000, priority: 4000 }
+
+// What each exporter is owed after the plan, as in "x 0.000, y 0.400".
+pub fn owed(plan: Plan) -> Text {
+  plan.exporters.map(exporter => "{exporter.name} {exporter.owed}").join(", ")
+}

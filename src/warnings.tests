@@ -1,8 +1,8 @@
 // Plans the example with loads that the planner has to be warned about.
 import json
 import slots { Plan, Request }
-import ./example { alone, clock, looking_ahead, sailing_of }
-import ./samples { later_tide, lower_by }
+import ./example { alone, clock, entry_of, looking_ahead, morning, sailing_of, ship }
+import ./samples { later_tide }
 import ./slots/report
 
 // The lines of the printed plan's last section, if that's its warnings.
@@ -15,8 +15,8 @@ fn printed_warnings(request: Request) -> List<Text> {
 // The water takes 198,100 t at most, so the only multiple of her step is below her minimum.
 fn dunlin_between_steps() -> Request {
   var request = alone("Cape Dunlin")
-  request.ships[0].minimum_cargo = 198_050
-  request.ships[0].loading.step = 1000
+  ship(edit request, "Cape Dunlin").minimum_cargo = 198_050
+  ship(edit request, "Cape Dunlin").loading.step = 1000
   request.weights.waiting = 4000
   request.conditions.tide = later_tide(request.conditions, 0, 60).tide
   request
@@ -24,15 +24,14 @@ fn dunlin_between_steps() -> Request {
 
 // She's given no departure, and has one later tide, lower by this many centimetres.
 fn dunlin_staying(drop: Int) -> Request {
-  request = dunlin_between_steps()
-  Request { ..request, max_departures: 0, later_tides: lower_by(request.conditions, [drop]) }
+  looking_ahead(Request { ..dunlin_between_steps(), max_departures: 0 }, [drop])
 }
 
 const dunlin_off_step =
   "Cape Dunlin must stop at exactly 198,050 t, which isn't a multiple of its step."
 
 test "a ship that sails with a cargo that its loader can't hit has a warning" {
-  dunlin = sailing_of(slots.plan(dunlin_between_steps()).ships[0])
+  dunlin = sailing_of(slots.plan(dunlin_between_steps()), "Cape Dunlin")
   expect clock(dunlin.departs) == "08:29" and dunlin.cargo == 198_050
   expect printed_warnings(dunlin_between_steps()) == [dunlin_off_step]
 }
@@ -40,21 +39,21 @@ test "a ship that sails with a cargo that its loader can't hit has a warning" {
 test "a stop that's a multiple of the step, or is aboard already, has no warning" {
   (minimum, aboard) = each((198_000, 168_000), (198_050, 198_050))
   var request = dunlin_between_steps()
-  request.ships[0].minimum_cargo = minimum
-  request.ships[0].loading.tonnes = aboard
-  expect sailing_of(slots.plan(request).ships[0]).cargo == minimum
+  ship(edit request, "Cape Dunlin").minimum_cargo = minimum
+  ship(edit request, "Cape Dunlin").loading.tonnes = aboard
+  expect sailing_of(slots.plan(request), "Cape Dunlin").cargo == minimum
   expect printed_warnings(request).is_empty()
 }
 
 test "a ship that no later tide can take is still warned of a stop that its loader can't hit" {
-  entry = slots.plan(dunlin_staying(50)).ships[0]
+  entry = entry_of(slots.plan(dunlin_staying(50)), "Cape Dunlin")
   expect entry.stop_loading_at == 198_050 and entry.later_sailing is none
   expect printed_warnings(dunlin_staying(50)) == [dunlin_off_step]
 }
 
 test "a ship's name can't add a line to the warnings" {
   var request = dunlin_between_steps()
-  request.ships[0].name = "Cape\nDunlin"
+  ship(edit request, "Cape Dunlin").name = "Cape\nDunlin"
   expect printed_warnings(request) == [dunlin_off_step.replace("Cape ", "Cape\u{fffd}")]
 }
 
@@ -71,7 +70,7 @@ fn one_chance(name: Str, tonnes: Str) -> Text {
 }
 
 test "a later sailing on the last tide given is a last chance, which comes after off_step" {
-  entry = slots.plan(dunlin_staying(0)).ships[0]
+  entry = entry_of(slots.plan(dunlin_staying(0)), "Cape Dunlin")
   expect entry.stop_loading_at == 198_050
   expect entry.later_sailing is some(later) and clock(later.departs) == "20:54"
   expect printed_warnings(dunlin_staying(0))
@@ -79,7 +78,7 @@ test "a later sailing on the last tide given is a last chance, which comes after
 }
 
 test "as the tides fall, each ship that could be trapped by loading as told has a warning" {
-  expect printed_warnings(looking_ahead([35, 70])) == [
+  expect printed_warnings(looking_ahead(morning(), [35, 70])) == [
     one_chance("Ore Petrel", "176,000"),
     one_chance("Pacific Tern", "180,000"),
     one_chance("Bulk Osprey", "180,385"),
@@ -87,16 +86,16 @@ test "as the tides fall, each ship that could be trapped by loading as told has 
 }
 
 test "a ship has a second chance only if another tide can take all that it's told to load" {
-  request = looking_ahead([35, 35])
+  request = looking_ahead(morning(), [35, 35])
   expect not report.text(slots.plan(request), request.conditions.opens).contains("Warnings")
-  expect printed_warnings(looking_ahead([35, 36])) == [one_chance("Bulk Osprey", "180,385")]
+  expect printed_warnings(looking_ahead(morning(), [35, 36]))
+    == [one_chance("Bulk Osprey", "180,385")]
 }
 
 test "a second chance needn't be on the next tide, and a lighter sailing before is none" {
-  expect printed_warnings(looking_ahead([35, 200, 35])).is_empty()
+  expect printed_warnings(looking_ahead(morning(), [35, 200, 35])).is_empty()
 
-  var request = alone("Bulk Osprey")
-  request.later_tides = lower_by(request.conditions, [70, 70, 0])
+  var request = looking_ahead(alone("Bulk Osprey"), [70, 70, 0])
   request.weights.waiting = 0
   expect printed_warnings(request) == [one_chance("Bulk Osprey", "181,000")]
 }

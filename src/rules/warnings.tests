@@ -1,9 +1,9 @@
-// Plans the example with loads that the planner has to be warned about.
+// When a ship has each warning, and how that's printed.
 import json
 import slots { Plan, Request }
-import ./example { alone, clock, entry_of, looking_ahead, morning, sailing_of, ship }
-import ./samples { later_tide }
-import ./slots/report
+import ../example { alone, clock, entry_of, looking_ahead, morning, sailing_of, ship }
+import ../samples { later_tide }
+import ../slots/report
 
 // The lines of the printed plan's last section, if that's its warnings.
 fn printed_warnings(request: Request) -> List<Text> {

@@ -1,8 +1,8 @@
-// Plans the example with later tides, as a user of the library would.
+// What later tides decide: each ship's cost of keeping, its later sailing and where it's to stop.
 import json
 import slots { Plan, Request }
-import ./example { alone, clock, costs, entry_of, looking_ahead, morning }
-import ./samples { later_tide, lower_by, owed }
+import ../example { alone, clock, costs, entry_of, looking_ahead, morning }
+import ../samples { later_tide, lower_by, owed }
 
 // In the request's order.
 fn departures(plan: Plan) -> List<Text> {

@@ -1,7 +1,7 @@
-// Plans the example with loaders that stop at round figures, as a user of the library would.
+// How a loader's step rounds each cargo, and what that changes in the plan.
 import slots { Plan, Request, Sailing, ShipPlan, Step }
-import ./example { alone, clock, costs, entry_of, looking_ahead, morning, sailing_of, ship }
-import ./samples { later_tide, owed }
+import ../example { alone, clock, costs, entry_of, looking_ahead, morning, sailing_of, ship }
+import ../samples { later_tide, owed }
 
 fn with_steps(take request: Request, step: Step) -> Request {
   for edit vessel in request.ships { vessel.loading.step = step }

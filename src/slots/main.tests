@@ -1,22 +1,42 @@
-// These tests run the real main on a simulated machine.
+// These tests run the real main on a simulated machine. They go from what it prints, through what
+// it refuses, to how it ends when its input or output is lost.
 import server/scenarios { CommandResult, run_command, start_command }
-import ../samples { lower_by }
+import ../example { exporter, looking_ahead, morning, morning_json }
 
-const example: [u8] = embed "../../examples/morning.json"
-const example_plan: [u8] = embed "../../examples/morning.txt"
-const falling: [u8] = embed "../../examples/falling.json"
-const falling_plan: [u8] = embed "../../examples/falling.txt"
-
-fn example_text() -> Text { example.utf8_lossy() }
+const morning_plan: Str = embed "../../examples/morning.txt"
+const falling_json: Str = embed "../../examples/falling.json"
+const falling_plan: Str = embed "../../examples/falling.txt"
 
 // Runs a test's commands on a machine that has the example.
 fn with_tool(scene: fn()) {
-  scenarios.run(main, autostart: false, files: [("morning.json", example_text())], scene)
+  scenarios.run(main, autostart: false, files: [("morning.json", morning_json)], scene)
 }
+
+fn expect_example_plan(request: Str) {
+  with_tool(() => {
+    expect run_command("", input: request) == CommandResult { stdout: morning_plan }
+  })
+}
+
+fn expect_refusal(request: Str, message: Str) {
+  with_tool(() => {
+    expect run_command("", input: request)
+      == CommandResult { exit_code: 1, stderr: "slots: {message}\n" }
+  })
+}
+
+// --- What it prints ---
 
 test "the example prints its plan" with scenarios {
   with_tool(() => {
-    expect run_command("morning.json") == CommandResult { stdout: example_plan.utf8_lossy() }
+    expect run_command("morning.json") == CommandResult { stdout: morning_plan }
+  })
+}
+
+test "the example with falling tides prints its plan" with scenarios {
+  expect json.decode_strict<Request>(falling_json) == looking_ahead(morning(), [35, 70])
+  with_tool(() => {
+    expect run_command("", input: falling_json) == CommandResult { stdout: falling_plan }
   })
 }
 
@@ -24,15 +44,40 @@ test "the plan in JSON has the exporters as the next request needs them" with sc
   with_tool(() => {
     plan = json.decode_strict<slots.Plan>(run_command("morning.json --json").stdout)
     expect plan.sailing_order == ["Pacific Tern", "Cape Dunlin", "Iron Heron"]
-    expect json.encode(plan.exporters[2]) == `{"name":"Mulga","share":20.00,"owed":1.000}`
+    mulga = plan.exporters.first_where(each => each.name == "Mulga") else panic("Mulga is missing")
+    expect json.encode(mulga) == `{"name":"Mulga","share":20.00,"owed":1.000}`
   })
 }
 
 test "standard input is read if there's no file" with scenarios {
   with_tool(() => {
-    expect run_command("", input: example_text()) == run_command("morning.json")
+    expect run_command("", input: morning_json) == run_command("morning.json")
   })
 }
+
+test "a search that's cut short says so" with scenarios {
+  with_tool(() => {
+    expect run_command("morning.json --effort 1").stdout.contains("The search was cut short.")
+  })
+}
+
+test "an empty list of later tides changes nothing" with scenarios {
+  request = morning_json.replace(`"weights"`, `"later_tides": [], "weights"`)
+  with_tool(() => {
+    expect run_command("", input: request) == CommandResult { stdout: morning_plan }
+    expect run_command("--json", input: request) == run_command("morning.json --json")
+  })
+}
+
+test "a step of 1 for every ship changes nothing" with scenarios {
+  request = morning_json.replace(`"tonnes_per_hour"`, `"step": 1, "tonnes_per_hour"`)
+  with_tool(() => {
+    expect run_command("", input: request) == CommandResult { stdout: morning_plan }
+    expect run_command("--json", input: request) == run_command("morning.json --json")
+  })
+}
+
+// --- Mistakes in a request ---
 
 // Each row changes the example in one way.
 table Mistake      | right: Str                 | wrong: Str                 | message: Str {
@@ -53,15 +98,12 @@ table Mistake      | right: Str                 | wrong: Str                 | m
 
 test "a mistake in the request is named, and nothing is planned" with scenarios {
   mistake = each(Mistake.all)
-  with_tool(() => {
-    expect run_command("", input: example_text().replace(mistake.right, mistake.wrong))
-      == CommandResult { exit_code: 1, stderr: "slots: {mistake.message}\n" }
-  })
+  expect_refusal(morning_json.replace(mistake.right, mistake.wrong), mistake.message)
 }
 
-// The example, with this step for its first ship.
-fn with_first_step(step: Str) -> Text {
-  example_text().replace(`"tonnes": 178000`, `"tonnes": 178000, "step": ` + step)
+// The example, with this step for Iron Heron.
+fn with_heron_step(step: Str) -> Text {
+  morning_json.replace(`"tonnes": 178000`, `"tonnes": 178000, "step": ` + step)
 }
 
 test "a step that isn't a whole number from 1 to 10,000 is refused" with scenarios {
@@ -72,35 +114,32 @@ test "a step that isn't a whole number from 1 to 10,000 is refused" with scenari
     ("2.5", "must be a whole number"),
   )
 
-  expect_refusal(with_first_step(step), `"ships[0].loading.step": ` + rule)
+  expect_refusal(with_heron_step(step), `"ships[0].loading.step": ` + rule)
 }
 
-test "a step may be 10,000" with scenarios { expect_example_plan(with_first_step("10000")) }
+test "a step may be 10,000" with scenarios { expect_example_plan(with_heron_step("10000")) }
 
-test "a step of 1 for every ship changes nothing" with scenarios {
-  request = example_text().replace(`"tonnes_per_hour"`, `"step": 1, "tonnes_per_hour"`)
-  with_tool(() => {
-    expect run_command("", input: request) == CommandResult { stdout: example_plan.utf8_lossy() }
-    expect run_command("--json", input: request) == run_command("morning.json --json")
-  })
+test "a debt that would outgrow its range is named, and nothing is planned" with scenarios {
+  var request = morning()
+  request.weights.priority = 0
+  exporter(edit request, "Mulga").owed = 1_000_000
+  expect_refusal(json.encode(request), "the exporter Mulga would be owed over a million departures")
 }
 
-// Runs the command on this request, and expects it to refuse the tide's spacing.
-fn expect_too_sparse(request: Str) {
-  with_tool(() => {
-    expect run_command("", input: request) == CommandResult {
-      exit_code: 1,
-      stderr: "slots: \"conditions\": the tide's readings must be at most 30 minutes apart "
-        + "from opens until a ship that leaves at closes is out\n",
-    }
-  })
+test "a damaged request is planned or refused, without a panic" (position: u16, new_byte: u8?) {
+  var input = copy morning_json.bytes
+  index = Int(position) % input.size
+  if new_byte is some(byte) { input[index] = byte } else { input.truncate(index) }
+  request = json.decode_strict<Request>(input) catch _ { return }
+  _ = slots.plan(request) catch _ { return }
 }
 
-fn expect_example_plan(request: Str) {
-  with_tool(() => {
-    expect run_command("", input: request) == CommandResult { stdout: example_plan.utf8_lossy() }
-  })
-}
+// --- The spacing of the tide's readings ---
+
+const too_sparse = "the tide's readings must be at most 30 minutes apart "
+  + "from opens until a ship that leaves at closes is out"
+
+const conditions_too_sparse = "\"conditions\": {too_sparse}"
 
 // Replaces the items of the list in this field, which mustn't hold another list.
 fn with_items(request: Str, field: Str, items: Str) -> Text {
@@ -111,8 +150,7 @@ fn with_items(request: Str, field: Str, items: Str) -> Text {
 
 // The example, without the readings whose times hold any of these.
 fn without_readings(times: [Str]) -> Text {
-  example_text()
-    .lines()
+  morning_json.lines()
     .filter(line => not (line.contains("height") and times.any(time => line.contains(time))))
     .join("\n")
 }
@@ -121,20 +159,20 @@ test "a tide of just the high waters is refused, even with no ships" with scenar
   high_waters = ["2027-01-08T21:05", "2027-01-09T09:30", "2027-01-09T21:55"].map(
     time => `{"time": "` + time + `+08:00", "height": 6.50}`
   )
-  request = with_items(example_text(), "tide", high_waters.join(", "))
-  expect_too_sparse(each(request, with_items(request, "ships", "")))
+  request = with_items(morning_json, "tide", high_waters.join(", "))
+  expect_refusal(each(request, with_items(request, "ships", "")), conditions_too_sparse)
 }
 
 test "an hourly tide table is refused" with scenarios {
-  expect_too_sparse(without_readings([":30+"]))
+  expect_refusal(without_readings([":30+"]), conditions_too_sparse)
 }
 
 test "readings that are 31 minutes apart are refused" with scenarios {
-  expect_too_sparse(example_text().replace("T09:30+08:00", "T09:31+08:00"))
+  expect_refusal(morning_json.replace("T09:30+08:00", "T09:31+08:00"), conditions_too_sparse)
 }
 
 test "readings may be 30 minutes apart, whatever clock they're on" with scenarios {
-  expect_example_plan(example_text().replace("T09:30+08:00", "T01:30+00:00"))
+  expect_example_plan(morning_json.replace("T09:30+08:00", "T01:30+00:00"))
 }
 
 // The example with no readings between 04:00 and 05:00, or between 14:00 and 15:00. A passage takes
@@ -150,95 +188,23 @@ test "readings may be far apart outside the stretch that a request uses" with sc
 }
 
 test "a stretch that begins a minute too soon for its readings is refused" with scenarios {
-  expect_too_sparse(with_sparse_ends("04:59", "11:50"))
+  expect_refusal(with_sparse_ends("04:59", "11:50"), conditions_too_sparse)
 }
 
 test "a stretch that ends a minute too late for its readings is refused" with scenarios {
-  expect_too_sparse(with_sparse_ends("05:00", "11:51"))
-}
-
-test "a debt that would outgrow its range is named, and nothing is planned" with scenarios {
-  var request = json.decode_strict<Request>(example)
-  request.weights.priority = 0
-  request.exporters[2].owed = 1_000_000
-  with_tool(() => {
-    expect run_command("", input: json.encode(request)) == CommandResult {
-      exit_code: 1,
-      stderr: "slots: the exporter Mulga would be owed over a million departures\n",
-    }
-  })
-}
-
-test "a missing file ends the command with 2" with scenarios {
-  with_tool(() => {
-    expect run_command("x")
-      == CommandResult { exit_code: 2, stderr: "slots: \"x\": no such file or folder\n" }
-  })
-}
-
-test "a reader that goes away ends the command with 141" with scenarios {
-  with_tool(() => {
-    process = start_command("morning.json")
-    process.close_output()
-    expect process.wait_for_exit(1m) == 141
-  })
-}
-
-test "a damaged request is planned or refused, without a panic" (position: u16, new_byte: u8?) {
-  var input = copy example
-  index = Int(position) % input.size
-  if new_byte is some(byte) { input[index] = byte } else { input.truncate(index) }
-  request = json.decode_strict<Request>(input) catch _ { return }
-  _ = slots.plan(request) catch _ { return }
-}
-
-test "a search that's cut short says so" with scenarios {
-  with_tool(() => {
-    expect run_command("morning.json --effort 1").stdout.contains("The search was cut short.")
-  })
-}
-
-// The example, with later tides that are lower by these many centimetres.
-fn looking_ahead(drops: [Int]) -> Request {
-  request = json.decode_strict<Request>(example) catch e { panic("the example is sound: {e}") }
-  Request { ..request, later_tides: lower_by(request.conditions, drops) }
-}
-
-fn expect_refusal(request: Str, message: Str) {
-  with_tool(() => {
-    expect run_command("", input: request)
-      == CommandResult { exit_code: 1, stderr: "slots: {message}\n" }
-  })
-}
-
-test "the example with falling tides prints its plan" with scenarios {
-  expect json.decode_strict<Request>(falling) == looking_ahead([35, 70])
-  with_tool(() => {
-    expect run_command("", input: falling.utf8_lossy())
-      == CommandResult { stdout: falling_plan.utf8_lossy() }
-  })
-}
-
-test "an empty list of later tides changes nothing" with scenarios {
-  request = example_text().replace(`"weights"`, `"later_tides": [], "weights"`)
-  with_tool(() => {
-    expect run_command("", input: request) == CommandResult { stdout: example_plan.utf8_lossy() }
-    expect run_command("--json", input: request) == run_command("morning.json --json")
-  })
+  expect_refusal(with_sparse_ends("05:00", "11:51"), conditions_too_sparse)
 }
 
 test "a later tide with an hour between two readings is refused" with scenarios {
-  var request = looking_ahead([0, 0])
+  var request = looking_ahead(morning(), [0, 0])
   request.later_tides[1].tide.retain(reading => reading.height != 6.50)
-  expect_refusal(
-    json.encode(request),
-    "later tide 2: the tide's readings must be at most 30 minutes apart "
-      + "from opens until a ship that leaves at closes is out",
-  )
+  expect_refusal(json.encode(request), "later tide 2: {too_sparse}")
 }
 
+// --- Mistakes in a later tide ---
+
 test "a later tide whose readings end too soon is refused" with scenarios {
-  var request = looking_ahead([0, 0])
+  var request = looking_ahead(morning(), [0, 0])
   request.later_tides[1].tide.truncate(21)
   expect_refusal(
     json.encode(request),
@@ -247,7 +213,7 @@ test "a later tide whose readings end too soon is refused" with scenarios {
 }
 
 test "a later tide may open a minute after this one closes, but no sooner" with scenarios {
-  var request = looking_ahead([])
+  var request = morning()
   noon = request.conditions.closes
   request.later_tides.push(slots.LaterTide {
     opens: noon.with_minute(noon.minute + 1),
@@ -270,7 +236,7 @@ test "a later tide may open a minute after this one closes, but no sooner" with 
 
 test "sixty-one later tides are refused" with scenarios {
   expect_refusal(
-    json.encode(looking_ahead(List.filled(61, 0))),
+    json.encode(looking_ahead(morning(), List.filled(61, 0))),
     "later tide 61: a request may have at most 60 later tides",
   )
 }
@@ -285,17 +251,19 @@ test "a later tide that can't be read is named by its number too" with scenarios
   )
 
   expect_refusal(
-    json.encode(looking_ahead([0, 0])).replace("2027-01-10T05:20+08:00", wrong),
+    json.encode(looking_ahead(morning(), [0, 0])).replace("2027-01-10T05:20+08:00", wrong),
     `later tide 2: "later_tides[1].` + message,
   )
 }
 
 test "a later tide is named even if the rest of the message can't give a path" with scenarios {
   expect_refusal(
-    json.encode(looking_ahead([0, 0])).replace("2027-01-10T05:20+08:00", `\ud800`),
+    json.encode(looking_ahead(morning(), [0, 0])).replace("2027-01-10T05:20+08:00", `\ud800`),
     `later tide 2: "*": has half of a surrogate pair`,
   )
 }
+
+// --- Unknown fields ---
 
 test "an unknown field is refused, even if it's named like a later tide" with scenarios {
   expect_refusal(
@@ -317,7 +285,7 @@ table Place       | first_field: Str | skipped: Int | blame: Str {
 
 // The example with two later tides, and one more field in this place.
 fn with_unknown_field(place: Place, name: Str) -> Text {
-  (request, start) = (json.encode(looking_ahead([0, 0])), "\{\"{place.first_field}\"")
+  (request, start) = (json.encode(looking_ahead(morning(), [0, 0])), "\{\"{place.first_field}\"")
   parts = request.split_text(start).map(part => "{part}")
   (head, tail) = (parts[..place.skipped + 1].join(start), parts[place.skipped + 1..].join(start))
   "{head}\{{json.quote(name)}:1,{start[1..]}{tail}"
@@ -335,5 +303,22 @@ test "an unknown field of any name is refused, and blamed on just the later tide
       message = refusal.stderr.strip_prefix("slots: {place.blame}") else "no blame"
       expect message.contains("isn't allowed here") and not message.starts_with("later tide")
     }
+  })
+}
+
+// --- Lost input and output ---
+
+test "a missing file ends the command with 2" with scenarios {
+  with_tool(() => {
+    expect run_command("x")
+      == CommandResult { exit_code: 2, stderr: "slots: \"x\": no such file or folder\n" }
+  })
+}
+
+test "a reader that goes away ends the command with 141" with scenarios {
+  with_tool(() => {
+    process = start_command("morning.json")
+    process.close_output()
+    expect process.wait_for_exit(1m) == 141
   })
 }

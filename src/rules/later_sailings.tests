@@ -1,16 +1,8 @@
 // What later tides decide: each ship's cost of keeping, its later sailing and where it's to stop.
 import json
 import slots { Plan, Request }
-import ../example { alone, clock, costs, entry_of, looking_ahead, morning }
+import ../example { alone, clock, costs, departures, entry_of, falling, looking_ahead, morning }
 import ../samples { later_tide, lower_by, owed }
-
-// In the request's order.
-fn departures(plan: Plan) -> List<Text> {
-  plan.ships.filter_map(entry => {
-    :sails(sailing) = entry.outcome else return none
-    "{entry.name} at {clock(sailing.departs)} with {sailing.cargo}"
-  })
-}
 
 // Where the ship is to stop loading, when that's aboard, and when it's to depart.
 fn advice(plan: Plan, name: Str) -> Text {
@@ -38,7 +30,7 @@ test "later tides that are as high as this one change no departure" {
 }
 
 test "as the tides fall, a ship leaves more behind so that others aren't trapped" {
-  plan = slots.plan(looking_ahead(morning(), [35, 70]))
+  plan = slots.plan(falling())
   expect plan.sailing_order == ["Cape Dunlin", "Iron Heron", "Golden Plover", "Sea Curlew"]
   expect departures(plan) == [
     "Iron Heron at 08:04 with 178000",
@@ -95,6 +87,28 @@ test "a ship that no later tide can take is to stop at its lightest" {
   plan = slots.plan(looking_ahead(alone("Bulk Osprey"), [200]))
   expect costs(plan) == ["Bulk Osprey 19000"]
   expect advice(plan, "Bulk Osprey") == "stop at 168000, no later sailing"
+}
+
+test "a later tide is priced by its place in the list, however far off it is" {
+  var request = alone("Bulk Osprey")
+  request.later_tides = [later_tide(request.conditions, 4, 0)]
+  plan = slots.plan(request)
+  expect costs(plan) == ["Bulk Osprey 3000"]
+  expect advice(plan, "Bulk Osprey") == "stop at 181000 by 18:08, depart at 2027-01-11T09:45"
+  expect entry_of(plan, "Bulk Osprey").warnings == [:last_chance]
+}
+
+test "a ship that no later tide can take may lose to one that could wait, and has no warning" {
+  plan = slots.plan(Request { ..falling(), max_departures: 1 })
+  expect departures(plan) == ["Cape Dunlin at 08:21 with 205000"]
+  expect owed(plan) == "Redrock 0.000, Spinifex 0.300, Mulga 0.600"
+
+  plover = entry_of(plan, "Golden Plover")
+  expect plover.outcome is :passed_over(_) and plover.warnings.is_empty()
+  expect advice(plan, "Golden Plover") == "stop at 206000, no later sailing"
+  for name in ["Iron Heron", "Ore Petrel", "Pacific Tern", "Sea Curlew", "Bulk Osprey"] {
+    expect entry_of(plan, name).warnings == [:last_chance]
+  }
 }
 
 test "a later sailing's times are on this tide's clock, whatever the later tide's is" {

@@ -1,6 +1,7 @@
 // What a ship's loading report decides: whether it waits for more cargo, and when it can leave.
-import slots { Request, Tonnes }
-import ../example { alone, clock, entry_of, morning, sailing_of, ship }
+import json
+import slots { Request, Tonnes, Window }
+import ../example { alone, clock, departures, entry_of, morning, on_the_day, sailing_of, ship }
 import ../samples { owed }
 
 // Iron Heron's loader has finished.
@@ -34,4 +35,31 @@ test "a ship whose loader is running, however slowly, still waits for its cargo"
   var request = with_heron_at(alone("Iron Heron"), 172_000)
   ship(edit request, "Iron Heron").loading.tonnes_per_hour = 1
   expect entry_of(slots.plan(request), "Iron Heron").outcome is :waits_for_cargo(_)
+}
+
+test "a rate that's left out means that the loader has finished, so the ship sails light" {
+  var request = alone("Pacific Tern")
+  ship(edit request, "Pacific Tern").loading.tonnes = 170_000
+  expect departures(slots.plan(request)) == ["Pacific Tern at 07:58 with 180000"]
+
+  without_rate = json.encode(request).replace(`,"tonnes_per_hour":9000`, "")
+  plan = slots.plan(json.decode_strict<Request>(without_rate))
+  tern = sailing_of(plan, "Pacific Tern")
+  expect departures(plan) == ["Pacific Tern at 07:13 with 170000"]
+  expect (tern.forgone, tern.draft) == (10_000, 17.34)
+  expect entry_of(plan, "Pacific Tern").full_windows.is_empty()
+}
+
+test "a full ship's time to leave counts from its report, so a late report can cost it the tide" {
+  var request = alone("Iron Heron")
+  ship(edit request, "Iron Heron").loading.time = on_the_day("07:55")
+  plan = slots.plan(request)
+  expect departures(plan) == ["Iron Heron at 08:55 with 178000"]
+  expect entry_of(plan, "Iron Heron").full_windows
+    == [Window { opens: on_the_day("08:55"), closes: on_the_day("08:55") }]
+
+  ship(edit request, "Iron Heron").loading.time = on_the_day("07:56")
+  late = entry_of(slots.plan(request), "Iron Heron")
+  expect late.outcome == :too_deep
+  expect late.full_windows.is_empty() and late.lightest_windows.is_empty()
 }

@@ -1,7 +1,7 @@
 // When a ship has each warning, and how that's printed.
 import json
 import slots { Plan, Request }
-import ../example { alone, clock, entry_of, looking_ahead, morning, sailing_of, ship }
+import ../example { alone, clock, entry_of, falling, looking_ahead, morning, sailing_of, ship }
 import ../samples { later_tide }
 import ../slots/report
 
@@ -78,7 +78,7 @@ test "a later sailing on the last tide given is a last chance, which comes after
 }
 
 test "as the tides fall, each ship that could be trapped by loading as told has a warning" {
-  expect printed_warnings(looking_ahead(morning(), [35, 70])) == [
+  expect printed_warnings(falling()) == [
     one_chance("Ore Petrel", "176,000"),
     one_chance("Pacific Tern", "180,000"),
     one_chance("Bulk Osprey", "180,385"),

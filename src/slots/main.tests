@@ -1,7 +1,7 @@
 // These tests run the real main on a simulated machine. They go from what it prints, through what
 // it refuses, to how it ends when its input or output is lost.
 import server/scenarios { CommandResult, run_command, start_command }
-import ../example { exporter, looking_ahead, morning, morning_json }
+import ../example { exporter, falling, looking_ahead, morning, morning_json }
 
 const morning_plan: Str = embed "../../examples/morning.txt"
 const falling_json: Str = embed "../../examples/falling.json"
@@ -34,7 +34,7 @@ test "the example prints its plan" with scenarios {
 }
 
 test "the example with falling tides prints its plan" with scenarios {
-  expect json.decode_strict<Request>(falling_json) == looking_ahead(morning(), [35, 70])
+  expect json.decode_strict<Request>(falling_json) == falling()
   with_tool(() => {
     expect run_command("", input: falling_json) == CommandResult { stdout: falling_plan }
   })
@@ -58,6 +58,23 @@ test "standard input is read if there's no file" with scenarios {
 test "a search that's cut short says so" with scenarios {
   with_tool(() => {
     expect run_command("morning.json --effort 1").stdout.contains("The search was cut short.")
+  })
+}
+
+test "with no ships, the plan has none of the sections on ships" with scenarios {
+  with_tool(() => {
+    printed = run_command("", input: json.encode(Request { ..falling(), ships: [] }))
+    expect printed.exit_code == 0 and printed.stdout == """
+      Departures from 2027-01-09T05:00+08:00
+      No ship sails.
+
+      Priority for later tides
+      exporter  departures owed
+      Redrock             0.000
+      Spinifex            0.000
+      Mulga               0.400
+
+      """
   })
 }
 

@@ -1,5 +1,5 @@
 import random
-import ./exhaustive { has_ship }
+import ./model/exhaustive { has_ship }
 
 // Worth `worth` from minute `first` to `last`, on a tide of 100 minutes.
 fn bid(exporter: Size, first: Int, last: Int, worth: Int) -> Bid {

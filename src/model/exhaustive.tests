@@ -1,6 +1,6 @@
 // A slow model of the search, for more ships than trying every schedule can manage. It fills in a
 // table for every set of ships at every minute, with no bounds and nothing dropped.
-import ./search { Worth }
+import ../search { Worth }
 
 // A set of ships is a number, with a bit for each.
 pub fn has_ship(set: Int, ship: Int) -> Bool { (set >> ship) & 1 == 1 }

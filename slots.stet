@@ -2,9 +2,9 @@
 pub module
 
 import ./src/channel
+import ./src/entries
 import ./src/later_tides
 import ./src/plans
-import ./src/prospects
 import ./src/requests
 import ./src/sailings
 import ./src/search
@@ -45,9 +45,9 @@ pub type Loading = ship.Loading
 
 // What comes back.
 pub type Plan = plans.Plan
-pub type ShipPlan = prospects.ShipPlan
-pub type Outcome = prospects.Outcome
-pub type Warning = prospects.Warning
+pub type ShipPlan = entries.ShipPlan
+pub type Outcome = entries.Outcome
+pub type Warning = entries.Warning
 pub type Sailing = sailings.Sailing
 pub type Window = windows.Window
 

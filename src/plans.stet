@@ -2,8 +2,9 @@
 part promises, proofs/plans
 
 import json { Json }
+import ./entries { ShipPlan }
 import ./keeping { Keeping }
-import ./prospects { Outcome, ShipPlan }
+import ./prospects { Prospect }
 import ./requests { Request }
 import ./sailings { Sailing }
 import ./search { Award, Bid, Contest, Effort, Solution, Worth }
@@ -82,87 +83,76 @@ pub fn plan(request: Request, effort: Effort = search.default_effort) -> Plan {
   later = request.later_conditions().map(conditions => DraftTable(conditions))
   kept = request.ships.map(vessel => keeping.cheapest(request, later, vessel))
   drafts = DraftTable(request.conditions)
-  var ships =
-    List.filled_by(kept.size, at => prospects.assess(request, drafts, request.ships[at], kept[at]))
-  ready = List.filled_by(ships.size, at => at).filter(at => ships[at].outcome is :passed_over(_))
-
-  // Until the departures are awarded, just the ships that are ready are marked as passed over.
+  assessed = List.filled_by(
+    kept.size,
+    at => prospects.assess(request, drafts, request.ships[at], kept[at].cost),
+  )
+  ready = List.filled_by(assessed.size, at => at).filter(at => assessed[at] is :ready(_))
   prove every at, vessel in request.ships {
-    prospects.is_ready(request, vessel) == (ships[at].outcome is :passed_over(_))
+    prospects.is_ready(request, vessel) == (assessed[at] is :ready(_))
   }
 
   solution = award_departures(request, drafts, kept, ready, effort)
-  (sailing_order, cargo_forgone) = send_off(request, drafts, ready, solution.awards, edit ships)
+  ships = write_entries(request, drafts, kept, assessed, ready, solution.awards)
+  sailing_order = solution.awards.map(award => ships[ready[award.bid]].name)
+  proof awards_make_plan(request, ready, solution.awards, ships, sailing_order)
   proof waiting_needs_loader(request, ships)
+  cargo_forgone =
+    ships.sum(entry => if entry.outcome is :sails(sailing) { Int(sailing.forgone) } else { 0 })
   exporters = settle(request, ships)
   Plan { sailing_order, cargo_forgone, is_best: solution.is_best, ships, exporters }
 }
 
-// Writes each award in its ship's entry. Returns the sailing order and the cargo forgone.
-fn send_off(
+// Returns each ship's entry, in the request's order. An award's bid is a position in `ready`.
+fn write_entries(
   request: Request,
   drafts: DraftTable,
+  kept: [Keeping],
+  assessed: [Prospect],
   ready: [Int],
   awards: [Award],
-  edit ships: List<ShipPlan>,
-) -> (List<Text>, Int) {
-  proved require drafts.conditions == request.conditions, ships.all_distinct(entry => entry.name)
-  proved require ready.all_distinct(at => at), can_grant(request, ready, awards)
+) -> List<ShipPlan> {
+  proved require drafts.conditions == request.conditions
+  proved require kept.size == request.ships.size, assessed.size == request.ships.size
   proved require every at, vessel in request.ships {
-    if prospects.is_ready(request, vessel) { ready.has(at) }
+    kept[at].is_cheapest(request, vessel)
+      and kept[at].knows_chances(request, vessel)
+      and assessed[at].is_justified(request, vessel)
   }
 
-  proved require accounts_for_ships(request, ships),
-    not ships.any(entry => entry.outcome is :sails(_))
-  claim accounts_for_ships(request, ships)
-  claim keeps_gap(ships, request.conditions.channel.gap_minutes)
-  claim result.0.size == awards.size and is_sailing_order(result.0, ships)
-  claim result.1 == total_forgone(ships)
-  claim if fills_channel(request, ready, awards) { leaves_no_opening(request, ships) }
-  claim if are_soonest(request, ready, awards) { holds_no_ship(request, ships) }
+  proved require ready.all_distinct(at => at), can_grant(request, ready, awards)
+  claim accounts_for_ships(request, result) and follows_awards(request, ready, awards, result)
 
-  var sailing_order = List<Text>(), cargo_forgone = 0
+  var awarded = List<Sailing?>.filled(request.ships.size, none)
   for done, award in awards {
-    invariant sailing_order.size == done
-      and ships.count(entry => entry.outcome is :sails(_)) == done
+    invariant awarded.size == request.ships.size
+      and awarded.count(sailing => sailing is not none) == done
     invariant every turn in 0..done {
-      entry = ships[ready[awards[turn].bid]]
-      sailing_order[turn] == entry.name
-        and entry.outcome is :sails(sailing)
+      awarded[ready[awards[turn].bid]] is some(sailing)
         and sailing.departs.minute == request.conditions.opens.minute + awards[turn].minute
     }
 
-    invariant every at, entry in ships {
-      if entry.outcome is :sails(_) {
-        any turn in 0..done { ready[awards[turn].bid] == at }
+    invariant every at, each in awarded {
+      if each is some(sailing) {
+        entries.may_sail(request, request.ships[at], sailing)
+          and any turn in 0..done { ready[awards[turn].bid] == at }
       }
     }
 
     at = ready[award.bid]
-    sailing = sailing_for(request, drafts, request.ships[at], award)
-    ships[at].outcome = :sails(sailing)
-    ships[at].later_sailing = none
-    ships[at].stop_loading_at = none
-    ships[at].warnings =
-      prospects.warnings_for(request.ships[at], sailing.cargo, is_last_chance: false)
-    sailing_order.push(ships[at].name)
-    cargo_forgone += sailing.forgone
+    awarded[at] = sailing_for(request, drafts, request.ships[at], award)
   }
 
-  prove every turn, name in sailing_order {
-    departure_of(name, ships) == request.conditions.opens.minute + awards[turn].minute
-  }
-
-  proof soonest_awards_hold_no_ship(request, ready, awards, ships)
-  (sailing_order, cargo_forgone)
+  List.filled_by(awarded.size, at => {
+    entries.write(request, drafts, request.ships[at], kept[at], assessed[at], awarded[at])
+  })
 }
 
 fn sailing_for(request: Request, drafts: DraftTable, vessel: Ship, award: Award) -> Sailing {
   proved require drafts.conditions == request.conditions
   proved require is_willing(request, vessel, request.conditions.opens.minute + award.minute)
   claim result.departs.minute == request.conditions.opens.minute + award.minute
-  claim Outcome.sails(result).is_sound(request.conditions, vessel)
-  claim Outcome.sails(result).is_justified(request, vessel)
+  claim entries.may_sail(request, vessel, result)
 
   sailing = sailings.at_minute(drafts, vessel, request.conditions.opens.minute + award.minute)
   prove sailing is not none  // so that no claim on the plan rests on this panic

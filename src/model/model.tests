@@ -1,6 +1,6 @@
 // A slow model of a plan, which tries every cargo at every minute. It's written from the README's
 // words, and must call none of the library's functions, or one slip would change both.
-import ../prospects { Warning }
+import ../entries { Warning }
 import ../requests { Request }
 import ../search
 import ../ship { Ship }

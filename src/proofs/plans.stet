@@ -55,6 +55,49 @@ spec fn carries_as_much(request: Request, vessel: Ship, minute: Int, awarded: In
   }
 }
 
+// Whether just the ships that have awards sail, each at the minute of its award.
+spec fn follows_awards(request: Request, ready: [Int], awards: [Award], ships: [ShipPlan]) -> Bool {
+  ships.count(entry => entry.outcome is :sails(_)) == awards.size
+    and (every award in awards {
+      ready.get(award.bid) is some(at)
+        and ships.get(at)?.outcome is some(:sails(sailing))
+        and sailing.departs.minute == request.conditions.opens.minute + award.minute
+    })
+    and every at, entry in ships {
+      if entry.outcome is :sails(_) {
+        any award in awards { ready.get(award.bid) == at }
+      }
+    }
+}
+
+// What's true of the awards is true of the entries that follow them.
+proof fn awards_make_plan(
+  request: Request,
+  ready: [Int],
+  awards: [Award],
+  ships: [ShipPlan],
+  names: [Text],
+) {
+  require accounts_for_ships(request, ships), ships.all_distinct(entry => entry.name)
+  require ready.all_distinct(at => at), can_grant(request, ready, awards)
+  require every at, vessel in request.ships {
+    if prospects.is_ready(request, vessel) { ready.has(at) }
+  }
+
+  require follows_awards(request, ready, awards, ships), names.size == awards.size
+  require every turn, award in awards { names[turn] == ships[ready[award.bid]].name }
+  claim keeps_gap(ships, request.conditions.channel.gap_minutes)
+  claim is_sailing_order(names, ships)
+  claim if fills_channel(request, ready, awards) { leaves_no_opening(request, ships) }
+  claim if are_soonest(request, ready, awards) { holds_no_ship(request, ships) }
+
+  prove every turn, name in names {
+    departure_of(name, ships) == request.conditions.opens.minute + awards[turn].minute
+  }
+
+  soonest_awards_hold_no_ship(request, ready, awards, ships)
+}
+
 proof fn soonest_awards_hold_no_ship(
   request: Request,
   ready: [Int],
@@ -62,18 +105,7 @@ proof fn soonest_awards_hold_no_ship(
   ships: [ShipPlan],
 ) {
   require accounts_for_ships(request, ships), ready.all_distinct(at => at)
-  require every award in awards {
-    ready.get(award.bid) is some(at)
-      and ships.get(at)?.outcome is some(:sails(sailing))
-      and sailing.departs.minute == request.conditions.opens.minute + award.minute
-  }
-
-  require every at, entry in ships {
-    if entry.outcome is :sails(_) {
-      any award in awards { ready.get(award.bid) == at }
-    }
-  }
-
+  require follows_awards(request, ready, awards, ships)
   claim if are_soonest(request, ready, awards) { holds_no_ship(request, ships) }
 
   prove every at, vessel in request.ships {

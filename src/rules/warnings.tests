@@ -51,6 +51,12 @@ test "a ship that no later tide can take is still warned of a stop that its load
   expect printed_warnings(dunlin_staying(50)) == [dunlin_off_step]
 }
 
+test "a ship's stop is its cargo if it sails, and otherwise where it's told to stop, if anywhere" {
+  expect entry_of(slots.plan(falling()), "Cape Dunlin").stop() == 195_202
+  expect entry_of(slots.plan(falling()), "Bulk Osprey").stop() == 180_385
+  expect entry_of(slots.plan(morning()), "Bulk Osprey").stop() is none
+}
+
 test "a ship's name can't add a line to the warnings" {
   var request = dunlin_between_steps()
   ship(edit request, "Cape Dunlin").name = "Cape\nDunlin"

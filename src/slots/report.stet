@@ -122,11 +122,7 @@ fn warnings(plan: Plan) -> Text {
 }
 
 fn sentence(entry: ShipPlan, warning: Warning) -> Text {
-  stop = tonnes(match entry.outcome {
-    :sails(sailing) => sailing.cargo
-    else => entry.stop_loading_at else panic("a ship that has a warning has a stop")
-  })
-
+  stop = tonnes(entry.stop() else panic("a ship that has a warning has a stop"))
   match warning {
     :off_step => "{entry.name} must stop at exactly {stop}, which isn't a multiple of its step."
     :last_chance => "{entry.name} has one chance: at {stop}, no other later tide given can take it."

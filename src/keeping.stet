@@ -14,6 +14,71 @@ pub data Keeping {
   is_last_chance: Bool = false,
 }
 
+// The ship's fullest sailing on the later tide that has this number, and the price of waiting for
+// it.
+data Chance { number: Int, sailing: Sailing, price: Int }
+
+// Returns the ship's cost of keeping and its later sailing, and whether that's its last chance.
+// `later` has a table for each later tide, in order.
+pub fn assess(request: Request, later: [DraftTable], vessel: Ship) -> Keeping {
+  proved require are_later_tables(request, later)
+  claim result.is_cheapest(request, vessel) and result.knows_chances(request, vessel)
+
+  if later.is_empty() {
+    return Keeping { cost: cost_with_no_later_tides(request, vessel), sailing: none }
+  }
+
+  chances = find_chances(request, later, vessel)
+  best = cheapest(chances)
+    else return Keeping { cost: cost_with_no_chance(request, vessel), sailing: none }
+
+  proof first_cheapest_chance_is_best(request, vessel, chances, best)
+  proof chances_are_all_there_are(request, vessel, chances, best)
+  Keeping { cost: best.price, sailing: best.sailing, is_last_chance: is_only_chance(chances, best) }
+}
+
+// The ship is taken to leave full on the next tide, unless no more ore is coming.
+fn cost_with_no_later_tides(request: Request, vessel: Ship) -> Int {
+  is_finished = vessel.loading.tonnes_per_hour == 0
+  lacking = if is_finished { vessel.full_cargo - vessel.loading.tonnes } else { 0 }
+  request.weights.usual_cost(vessel) + lacking
+}
+
+// A ship that no later tide can take is priced as leaving at its lightest on the one after the
+// last.
+fn cost_with_no_chance(request: Request, vessel: Ship) -> Int {
+  forgone = vessel.full_cargo - vessel.lightest_cargo()
+  request.weights.usual_cost(vessel) * (request.later_tides.size + 1) + forgone
+}
+
+// Returns a chance for each later tide that can take the ship, in order.
+fn find_chances(request: Request, later: [DraftTable], vessel: Ship) -> List<Chance> {
+  proved require are_later_tables(request, later)
+  claim are_chances(request, vessel, later.size, result)
+
+  var chances = List<Chance>()
+  for at, drafts in later {
+    invariant are_chances(request, vessel, at, chances)
+
+    proof same_sailings(request, vessel, at, drafts.conditions)
+    sailing = sailings.fullest(drafts, vessel) else continue
+    price = request.weights.usual_cost(vessel) * (at + 1) + sailing.forgone
+    chances.push(Chance { number: at + 1, sailing, price })
+  }
+
+  chances
+}
+
+// The earlier tide wins a tie.
+fn cheapest(chances: [Chance]) -> Chance? {
+  chances.min_by(chance => (chance.price, chance.number))
+}
+
+// Whether no other later tide can take as much cargo as this one.
+fn is_only_chance(chances: [Chance], own: Chance) -> Bool {
+  not chances.any(other => other.number != own.number and other.sailing.cargo >= own.sailing.cargo)
+}
+
 // Whether the cost is the least that there is, and the sailing is the one that has that price. If
 // there's none, no later tide can take the ship.
 internal spec fn Keeping.is_cheapest(self, request: Request, vessel: Ship) -> Bool {
@@ -33,6 +98,8 @@ internal spec fn Keeping.is_cheapest(self, request: Request, vessel: Ship) -> Bo
     }
 }
 
+// Whether `is_last_chance` is set just when there's a later sailing, and no two later tides could
+// each take its cargo.
 internal spec fn Keeping.knows_chances(self, request: Request, vessel: Ship) -> Bool {
   @is_last_chance
     == (@sailing is some(sailing) and not request.has_two_chances(vessel, sailing.cargo))
@@ -66,75 +133,4 @@ spec fn is_first_at_price(
         }
       }
     }
-}
-
-// Finds the ship's cheapest later sailing. `later` has a table for each later tide, in order.
-pub fn cheapest(request: Request, later: [DraftTable], vessel: Ship) -> Keeping {
-  proved require later.size == request.later_tides.size,
-    every at, each in request.later_tides {
-      each.has_conditions(request.conditions, later[at].conditions)
-    }
-
-  claim result.is_cheapest(request, vessel) and result.knows_chances(request, vessel)
-
-  usual_cost = request.weights.usual_cost(vessel)
-  if later.is_empty() {
-    // A ship that waits is taken to leave full, unless no more ore is coming.
-    is_finished = vessel.loading.tonnes_per_hour == 0
-    lacking = if is_finished { vessel.full_cargo - vessel.loading.tonnes } else { 0 }
-    return Keeping { cost: usual_cost + lacking, sailing: none }
-  }
-
-  // Until a tide can take it, the ship is priced as leaving at its lightest after the last one.
-  var best = Keeping {
-    cost: usual_cost * (later.size + 1) + vessel.full_cargo - vessel.lightest_cargo(),
-    sailing: none,
-  }
-
-  spec unserved_cost = best.cost
-  for at, drafts in later {
-    invariant best.cost <= unserved_cost
-    invariant every done in 0..at { costs_at_least_on(request, vessel, done, best.cost) }
-    invariant if best.sailing is some(found) {
-      any done in 0..at { is_first_at_price(request, vessel, done, found, best.cost) }
-    } else {
-      best.cost == unserved_cost and every done in 0..at { cannot_take(request, vessel, done) }
-    }
-
-    invariant if best.sailing is some(found) {
-      (any done in 0..at { can_take(request, vessel, done, found.cargo) })
-        and best.is_last_chance == not can_take_twice(request, vessel, at, found.cargo)
-    } else {
-      not best.is_last_chance
-    }
-
-    prove every minute: Int {
-      every cargo: Tonnes {
-        request.later_tides[at].can_sail(request.conditions.channel, vessel, cargo, minute)
-          == drafts.conditions.can_sail(vessel, cargo, minute)
-      }
-    }
-
-    sailing = sailings.fullest(drafts, vessel) else continue
-    price = usual_cost * (at + 1) + sailing.forgone
-    if best.sailing is some(found) and price >= best.cost {
-      prove vessel.is_stop(found.cargo) and found.cargo >= vessel.lightest_cargo()
-      prove if sailing.cargo >= found.cargo {
-        drafts.conditions.can_sail(vessel, found.cargo, sailing.departs.minute)
-      }
-
-      if sailing.cargo >= found.cargo { best.is_last_chance = false }
-    } else {
-      // No earlier tide can take this much, or it would have been as cheap.
-      prove every done in 0..at {
-        request.weights.price(vessel, done + 1, sailing.cargo) <= price
-      }
-
-      prove every done in 0..at { not can_take(request, vessel, done, sailing.cargo) }
-      best = Keeping { cost: price, sailing, is_last_chance: true }
-    }
-  }
-
-  proof least_price_is_cost(request, vessel, best)
-  best
 }

@@ -7,7 +7,7 @@ fn kept(vessel: Ship, drops: [Int], weights: Weights = usual_weights) -> (Int, (
   conditions = open_from(0, 600)
   later_tides = lower_by(conditions, drops)
   request = Request { conditions, weights, exporters: [], ships: [], later_tides }
-  best = cheapest(request, request.later_conditions().map(each => DraftTable(each)), vessel)
+  best = assess(request, request.later_conditions().map(each => DraftTable(each)), vessel)
   (best.cost, best.sailing.map(sailing => (Int(sailing.departs.minute), Int(sailing.cargo))))
 }
 

@@ -81,7 +81,7 @@ pub fn plan(request: Request, effort: Effort = search.default_effort) -> Plan {
 
   request.check_names()
   later = request.later_conditions().map(conditions => DraftTable(conditions))
-  kept = request.ships.map(vessel => keeping.cheapest(request, later, vessel))
+  kept = request.ships.map(vessel => keeping.assess(request, later, vessel))
   drafts = DraftTable(request.conditions)
   assessed = List.filled_by(
     kept.size,

@@ -9,12 +9,7 @@ fn prospect(vessel: Ship) -> Prospect {
     ships: [],
   }
 
-  assess(
-    request,
-    DraftTable(request.conditions),
-    vessel,
-    keeping.cheapest(request, [], vessel).cost,
-  )
+  assess(request, DraftTable(request.conditions), vessel, keeping.assess(request, [], vessel).cost)
 }
 
 test "a ship is ready if it needn't leave more behind than waiting costs" {

@@ -2,6 +2,7 @@
 import ./channel { Channel }
 import ./ship { Ship }
 import ./tide as tides { Tide }
+import ./tide_rules
 import ./units { Time }
 import ./windows { Conditions }
 
@@ -42,34 +43,35 @@ internal spec fn LaterTide.has_conditions(
 }
 
 // Whether it opens after `last_closes`, for at most 25 hours, and the tide is known at every minute
-// at which a ship could be in the channel.
+// at which a ship could be in the channel. It doesn't use tide_rules.stet or `units.longest_tide`,
+// so that a slip in those fails a proof.
 internal spec fn LaterTide.keeps_rules(self, channel: Channel, last_closes: Int) -> Bool {
   last = @closes.minute + channel.reaches.sum(reach => reach.minutes)
   last_closes < @opens.minute <= @closes.minute <= @opens.minute + 25 * 60
     and every minute in @opens.minute..=last { tides.is_known(@tide, minute) }
 }
 
+// `Request.has_good_later_tides` states this limit for itself, so a proof fails if the two differ.
 pub const most_tides = 60
 
-// The first four are the rules of `Conditions`, in the same words.
+// The first four repeat the messages of `Conditions`, in windows.stet, since a `where` can't take
+// its message from here. A test in later_tides.tests fails if the two differ.
 pub table Fault | reason: Str {
   backward      | "closes is before opens"
-  too_long      | "opens and closes are over 25 hours apart, so they aren't on one tide"
+  too_long      | "opens and closes are over {units.longest_tide / 60} hours apart, so they aren't on one tide"
   uncovered     | "the tide's readings must run from opens until a ship that leaves at closes is out"
-  too_sparse    | "the tide's readings must be at most 30 minutes apart from opens until a ship that leaves at closes is out"
+  too_sparse    | "the tide's readings must be at most {tides.widest_spacing} minutes apart from opens until a ship that leaves at closes is out"
   too_early     | "it must open after the tide before it closes"
-  too_many      | "a request may have at most 60 later tides"
+  too_many      | "a request may have at most {most_tides} later tides"
 }
 
 // Returns a rule that this tide breaks, if it follows one that closes at `last_closes`.
 internal fn LaterTide.fault(self, channel: Channel, last_closes: Time) -> Fault? {
   claim (result is none) == @keeps_rules(channel, last_closes.minute)
 
-  (opens, closes) = (@opens.minute, @closes.minute)
-  last_out = closes + channel.passage_minutes()
-  if closes < opens { return :backward }
-  if closes - opens > units.longest_tide { return :too_long }
-  if not tides.covers(@tide, opens, last_out) { return :uncovered }
-  if not tides.has_close_readings(@tide, opens, last_out) { return :too_sparse }
-  if opens <= last_closes.minute { :too_early } else { none }
+  if not tide_rules.runs_forward(@opens, @closes) { return :backward }
+  if not tide_rules.is_one_tide(@opens, @closes) { return :too_long }
+  if not tide_rules.has_enough_readings(@opens, @closes, channel, @tide) { return :uncovered }
+  if not tide_rules.has_close_readings(@opens, @closes, channel, @tide) { return :too_sparse }
+  if @opens.minute <= last_closes.minute { :too_early } else { none }
 }

@@ -143,7 +143,7 @@ test "numbers from the ends of their ranges are planned without a panic" (
   }
 
   // The later tides are as far off as the clock allows, which is the longest that a ship can load.
-  for at, height in later_heights.first_items(60) {
+  for at, height in later_heights.first_items(later_tides.most_tides) {
     opens = units.Time { minute: 4_222_840_000 + at * 100 }
     tide = [0, 10].map(after => reading(opens.minute + after, height))
     request.later_tides.push(later_tides.LaterTide { opens, closes: opens, tide })

@@ -123,6 +123,8 @@ internal fn Request.check_names(self) {
   }
 }
 
+// Whether there are at most 60 later tides, and each keeps the rules. It doesn't use `most_tides`,
+// so that a slip in that fails a proof.
 internal spec fn Request.has_good_later_tides(self) -> Bool {
   @later_tides.size <= 60 and every at, later in @later_tides {
     last_closes = if at == 0 { @conditions.closes } else { @later_tides[at - 1].closes }

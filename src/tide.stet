@@ -13,8 +13,12 @@ pub fn covers(tide: Tide, first: Int, last: Int) -> Bool {
   tide[0].time.minute <= first and last <= tide[tide.size - 1].time.minute
 }
 
-// Whether neighbouring readings are at most 30 minutes apart wherever any of the time between them
-// is after `first` and before `last`. Across more, a straight line could run far above the tide.
+// The most minutes between two readings. Across more, a straight line could run far above the tide.
+// `is_known` states this limit for itself, so a proof fails if the two differ.
+pub const widest_spacing = 30
+
+// Whether neighbouring readings are close enough wherever any of the time between them is after
+// `first` and before `last`.
 pub fn has_close_readings(tide: Tide, first: Int, last: Int) -> Bool {
   claim if first <= last and covers(tide, first, last) {
     result == every minute in first..=last { is_known(tide, minute) }
@@ -22,13 +26,14 @@ pub fn has_close_readings(tide: Tide, first: Int, last: Int) -> Bool {
 
   for at in 1..tide.size {
     (from, to) = (tide[at - 1].time.minute, tide[at].time.minute)
-    if to - from > 30 and first < to and from < last { return false }
+    if to - from > widest_spacing and first < to and from < last { return false }
   }
 
   true
 }
 
 // Whether this minute has a reading of its own, or lies between two at most half an hour apart.
+// It doesn't use `widest_spacing`, so that a slip in that fails a proof.
 pub spec fn is_known(tide: Tide, minute: Int) -> Bool {
   any earlier in tide {
     any later in tide {

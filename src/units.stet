@@ -14,6 +14,7 @@ pub type Depth = Metres where 0 <= it <= 1000
 pub type Tonnes = Int where 0 <= it <= 10_000_000
 
 // High water comes at least once in a lunar day, which is just under 25 hours.
+// `LaterTide.keeps_rules` states this limit for itself, so a proof fails if the two differ.
 pub const longest_tide = 25 * 60
 
 // A length of time within one tide.

@@ -2,16 +2,20 @@
 import ./channel { Channel }
 import ./ship { Ship }
 import ./tide as tides { Tide }
+import ./tide_rules
 import ./units { Time, Tonnes }
 
 // One high tide at the port. Ships may enter the channel from `opens` to `closes`, inclusive.
+//
+// The message of a `where` has to be written out in full, so these four are repeated in `Fault`, in
+// later_tides.stet. A test in later_tides.tests fails if the two differ.
 pub data Conditions { opens: Time, closes: Time, channel: Channel, tide: Tide }
-  where opens.minute <= closes.minute, "closes is before opens",
-    closes.minute - opens.minute <= units.longest_tide,
+  where tide_rules.runs_forward(opens, closes), "closes is before opens",
+    tide_rules.is_one_tide(opens, closes),
     "opens and closes are over 25 hours apart, so they aren't on one tide",
-    tides.covers(tide, opens.minute, closes.minute + channel.passage_minutes()),
+    tide_rules.has_enough_readings(opens, closes, channel, tide),
     "the tide's readings must run from opens until a ship that leaves at closes is out",
-    tides.has_close_readings(tide, opens.minute, closes.minute + channel.passage_minutes()),
+    tide_rules.has_close_readings(opens, closes, channel, tide),
     "the tide's readings must be at most 30 minutes apart from opens until a ship that leaves at closes is out"
 
 // Whether the tide is known at every minute at which a ship could be in the channel.

@@ -174,9 +174,10 @@ fn award_departures(
   }
 
   claim can_grant(request, ready, result.awards)
-  claim are_soonest(request, ready, result.awards)
+  claim awards_hold_no_ship(request, ready, result.awards)
   claim if request.max_departures is some(limit) { result.awards.size <= limit }
-  claim request.max_departures == result.awards.size or fills_channel(request, ready, result.awards)
+  claim request.max_departures == result.awards.size
+    or awards_leave_no_opening(request, ready, result.awards)
 
   // An order that's priced on a wrong count of the tide's room isn't known to be the best.
   claim if result.is_best {

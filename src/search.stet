@@ -7,7 +7,9 @@
 //
 // The groups double with each ship. So it drops those that can't beat the best order so far, and if
 // there are still too many, it keeps the most promising, and says that it may have missed the best.
-part proofs/search
+//
+// Whichever order it finds, closing_up.stet then fills its openings and moves its ships up.
+part closing_up, proofs/search
 
 // What a departure gains.
 pub type Worth = Int where it >= 0
@@ -41,43 +43,6 @@ pub spec fn Contest.allows(self, awards: [Award]) -> Bool {
   }
 }
 
-// Whether no other ship could be given a departure, unless one of these gave way.
-pub spec fn Contest.is_full(self, awards: [Award]) -> Bool {
-  awards.size == @max_departures or every bid, each in @bids {
-    every minute in 0..each.worths.size { not @is_open(awards, bid, minute) }
-  }
-}
-
-// Whether this ship could leave at this minute, as well as those that have awards.
-spec fn Contest.is_open(self, awards: [Award], bid: Int, minute: Int) -> Bool {
-  @bids.get(bid) is some(each)
-    and each.worths.get(minute) is some(some(_))
-    and every award in awards { award.bid != bid and (award.minute - minute).abs() >= @gap }
-}
-
-// Whether each earlier minute at which a ship is worth as much is within the gap of another.
-pub spec fn Contest.is_prompt(self, awards: [Award]) -> Bool {
-  every award in awards { @is_soonest(awards, award) }
-}
-
-spec fn Contest.is_soonest(self, awards: [Award], award: Award) -> Bool {
-  every minute in 0..award.minute {
-    if @is_as_good(award, minute) {
-      any other in awards {
-        other.bid != award.bid and (other.minute - minute).abs() < @gap
-      }
-    }
-  }
-}
-
-// Whether the ship is worth at least as much at this minute as at the one that it's awarded.
-spec fn Contest.is_as_good(self, award: Award, minute: Int) -> Bool {
-  @bids.get(award.bid) is some(bid)
-    and bid.worths.get(award.minute) is some(some(awarded))
-    and bid.worths.get(minute) is some(some(worth))
-    and worth >= awarded
-}
-
 pub data Solution {
   awards: List<Award>,  // in sailing order
   is_best: Bool,        // false if the effort ran out before every better order was ruled out
@@ -108,8 +73,8 @@ type Layer = Map<Group, List<Finish>>
 type Leader { score: Score = (0, 0), awards: List<Award> = [] }
 
 pub fn solve(contest: Contest, effort: Effort) -> Solution {
-  claim contest.allows(result.awards) and contest.is_full(result.awards)
-  claim contest.is_prompt(result.awards)
+  claim contest.allows(result.awards) and contest.leaves_no_opening(result.awards)
+  claim contest.holds_no_ship(result.awards)
 
   outlooks = contest.bids.map(bid => Outlook(bid))
   width = width_for(effort, contest.bids.size)
@@ -118,109 +83,6 @@ pub fn solve(contest: Contest, effort: Effort) -> Solution {
     or contest.improve(edit leader, outlooks, width)
 
   Solution { awards: contest.close_up(leader.awards), is_best }
-}
-
-// Openings are filled first, so that no ship moves into one that another needs. If the search was
-// cut short, moving ships may then leave new ones.
-fn Contest.close_up(self, take awards: List<Award>) -> List<Award> {
-  proved require @allows(awards)
-  claim @allows(result) and @is_full(result) and @is_prompt(result)
-
-  @fill_openings(@bring_forward(@fill_openings(awards)))
-}
-
-// Of orders with the same worth, the search may pick one that keeps a ship behind others for
-// nothing. This moves each ship to the first free minute at which it's worth as much. One pass is
-// enough, since the ships that are still to move are a gap or more behind it.
-fn Contest.bring_forward(self, awards: [Award]) -> List<Award> {
-  proved require @allows(awards)
-  claim @allows(result) and @is_prompt(result)
-
-  var moved = List<Award>()
-  for done, award in awards {
-    // No ship moves later, so each that's still to move can at worst keep its minute.
-    invariant every ahead in moved {
-      every at in done..awards.size {
-        ahead.bid != awards[at].bid and ahead.minute + @gap <= awards[at].minute
-      }
-    }
-
-    sooner = @soonest(moved, award)
-    moved.insert(moved.partition_point(ahead => ahead.minute < sooner.minute), sooner)
-  }
-
-  moved
-}
-
-// Returns the award at the first minute that's worth as much, and is a gap clear of the others.
-fn Contest.soonest(self, others: [Award], award: Award) -> Award {
-  proved require @is_open(others, award.bid, award.minute)
-  claim result.bid == award.bid and result.minute <= award.minute
-  claim @is_open(others, result.bid, result.minute) and @is_soonest(others, result)
-
-  worths = @bids[award.bid].worths
-  awarded = worths[award.minute] else panic("a ship has a worth at the minute that it's awarded")
-  for minute in 0..award.minute {
-    if worths[minute] is not some(worth) or worth < awarded { continue }
-    if others.any(other => (other.minute - minute).abs() < @gap) { continue }
-    return Award { bid: award.bid, minute }
-  }
-
-  award
-}
-
-// A search that's cut short may have left the channel free when another ship could use it.
-fn Contest.fill_openings(self, take awards: List<Award>) -> List<Award> {
-  proved require @allows(awards)
-  claim @allows(result) and @is_full(result)
-  claim if @is_prompt(old awards) { @is_prompt(result) }
-
-  while awards.size < @max_departures {
-    opening = @best_opening(awards) else break
-    awards.insert(awards.partition_point(award => award.minute < opening.minute), opening)
-  }
-
-  awards
-}
-
-// Returns the award that would add most to these without moving any, or none if none fits.
-fn Contest.best_opening(self, awards: [Award]) -> Award? {
-  claim if result is some(award) {
-    @is_open(awards, award.bid, award.minute) and @is_soonest(awards, award)
-  } else {
-    @is_full(awards)
-  }
-
-  var best: Finish? = none
-  for bid, each in @bids {
-    if awards.any(award => award.bid == bid) { continue }
-    sailed = awards.count(award => @bids[award.bid].exporter == each.exporter)
-    for minute, own in each.worths {
-      invariant if best is some(finish) {
-        @is_open(awards, finish.award.bid, finish.award.minute)
-          and @is_soonest(awards, finish.award)
-      } else {
-        (every tried in 0..bid {
-          every other in 0..@bids[tried].worths.size { not @is_open(awards, tried, other) }
-        }) and every earlier in 0..minute { not @is_open(awards, bid, earlier) }
-      }
-
-      invariant every earlier in 0..minute {
-        if @is_open(awards, bid, earlier) and each.worths[earlier] is some(tried) {
-          best is some(finish)
-            and @bonuses.get(each.exporter)?.get(sailed) is some(bonus)
-            and tried + bonus <= finish.worth
-        }
-      }
-
-      worth = (own else continue) + @bonuses[each.exporter][sailed]
-      if awards.any(award => (award.minute - minute).abs() < @gap) { continue }
-      if best is some(found) and found.worth >= worth { continue }
-      best = Finish { award: Award { bid, minute }, worth }
-    }
-  }
-
-  best?.award
 }
 
 // Returns how many groups of each size the effort pays for.

@@ -1,4 +1,6 @@
-// What the steps of a plan need from each other.
+// What the steps of a plan need from each other. The search keeps `leaves_no_opening` and
+// `holds_no_ship` in terms of bids, and the plan promises them of its entries. In between, the two
+// terms here that begin with `awards_` say the same of the request's ships and their awards.
 part of plans
 
 // Whether each award is of a minute at which its ship is willing to leave, and they keep the gap.
@@ -15,7 +17,7 @@ spec fn can_grant(request: Request, ready: [Int], awards: [Award]) -> Bool {
 }
 
 // Whether each of these ships has an award, or is only willing to leave within the gap of one.
-spec fn fills_channel(request: Request, ready: [Int], awards: [Award]) -> Bool {
+spec fn awards_leave_no_opening(request: Request, ready: [Int], awards: [Award]) -> Bool {
   (opens, gap) = (request.conditions.opens.minute, request.conditions.channel.gap_minutes)
   every bid, ship in ready {
     request.ships.get(ship) is some(vessel) and every minute: Int {
@@ -30,7 +32,7 @@ spec fn fills_channel(request: Request, ready: [Int], awards: [Award]) -> Bool {
 
 // Whether each earlier minute at which a ship could carry as much is within the gap of another's
 // award.
-spec fn are_soonest(request: Request, ready: [Int], awards: [Award]) -> Bool {
+spec fn awards_hold_no_ship(request: Request, ready: [Int], awards: [Award]) -> Bool {
   (opens, gap) = (request.conditions.opens.minute, request.conditions.channel.gap_minutes)
   every award in awards {
     ready.get(award.bid) is some(ship)
@@ -88,25 +90,20 @@ proof fn awards_make_plan(
   require every turn, award in awards { names[turn] == ships[ready[award.bid]].name }
   claim keeps_gap(ships, request.conditions.channel.gap_minutes)
   claim is_sailing_order(names, ships)
-  claim if fills_channel(request, ready, awards) { leaves_no_opening(request, ships) }
-  claim if are_soonest(request, ready, awards) { holds_no_ship(request, ships) }
+  claim if awards_leave_no_opening(request, ready, awards) { leaves_no_opening(request, ships) }
+  claim if awards_hold_no_ship(request, ready, awards) { holds_no_ship(request, ships) }
 
   prove every turn, name in names {
     departure_of(name, ships) == request.conditions.opens.minute + awards[turn].minute
   }
 
-  soonest_awards_hold_no_ship(request, ready, awards, ships)
+  entries_hold_no_ship(request, ready, awards, ships)
 }
 
-proof fn soonest_awards_hold_no_ship(
-  request: Request,
-  ready: [Int],
-  awards: [Award],
-  ships: [ShipPlan],
-) {
+proof fn entries_hold_no_ship(request: Request, ready: [Int], awards: [Award], ships: [ShipPlan]) {
   require accounts_for_ships(request, ships), ready.all_distinct(at => at)
   require follows_awards(request, ready, awards, ships)
-  claim if are_soonest(request, ready, awards) { holds_no_ship(request, ships) }
+  claim if awards_hold_no_ship(request, ready, awards) { holds_no_ship(request, ships) }
 
   prove every at, vessel in request.ships {
     every minute: Int {

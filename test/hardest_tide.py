@@ -1,6 +1,8 @@
 #!/usr/bin/env python3
 """Checks how many ships the built program's default effort is enough for."""
-from busy_port import make_request, plan_for, stamp
+from support.clock import stamp
+from support.ports import make_request
+from support.program import checked_plan
 
 
 def make_hardest_request(ship_count):
@@ -17,6 +19,6 @@ def make_hardest_request(ship_count):
 
 
 # The default effort finishes even the hardest tide of 17 ships. One of 18 needs more.
-assert plan_for(make_hardest_request(17))["is_best"]
-assert not plan_for(make_hardest_request(18))["is_best"]
-assert plan_for(make_hardest_request(18), "--effort", "20000000")["is_best"]
+assert checked_plan(make_hardest_request(17))["is_best"]
+assert not checked_plan(make_hardest_request(18))["is_best"]
+assert checked_plan(make_hardest_request(18), "--effort", "20000000")["is_best"]

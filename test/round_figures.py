@@ -2,8 +2,9 @@
 """Plans crowded tides whose loaders have steps, and checks that each cargo is rounded."""
 import random
 
-from busy_port import make_request, plan_for
-from to_neaps import check_later_sailings, with_later_tides
+from support.checks import lightest, ships_and_entries
+from support.ports import make_request, with_later_tides
+from support.program import checked_plan
 
 
 def make_deep_request(ship_count, seed):
@@ -25,13 +26,12 @@ def with_steps(request, steps, seed):
 def count_rounded(request, plan):
     """Checks every sailing in the plan, and returns how many are stopped short at a multiple."""
     count = 0
-    for ship, entry in zip(request["ships"], plan["ships"], strict=True):
-        lightest = max(ship["minimum_cargo"], ship["loading"]["tonnes"])
+    for ship, entry in ships_and_entries(request, plan):
         sailings = list(entry["outcome"].values()) if isinstance(entry["outcome"], dict) else []
         if "later_sailing" in entry:
             sailings.append(entry["later_sailing"])
         for sailing in sailings:
-            if sailing["cargo"] not in (ship["full_cargo"], lightest):
+            if sailing["cargo"] not in (ship["full_cargo"], lightest(ship)):
                 assert sailing["cargo"] % ship["loading"]["step"] == 0, entry["name"]
                 count += 1
     return count
@@ -43,11 +43,10 @@ def windows(plan):
 
 for ship_count, seed in [(20, 0), (20, 1), (200, 0)]:
     request = make_deep_request(ship_count, seed)
-    unrounded = plan_for(request)
-    assert plan_for(with_steps(request, [1], seed)) == unrounded
+    unrounded = checked_plan(request)
+    assert checked_plan(with_steps(request, [1], seed)) == unrounded
 
-    plan = plan_for(with_steps(request, [7, 250, 1000, 10_000], seed))
-    check_later_sailings(request, plan)
+    plan = checked_plan(with_steps(request, [7, 250, 1000, 10_000], seed))
     assert windows(plan) == windows(unrounded)
     rounded = count_rounded(request, plan)
     print(ship_count, "ships, seed", seed, "sails", len(plan["sailing_order"]), "rounded", rounded)

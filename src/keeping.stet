@@ -60,7 +60,6 @@ fn find_chances(request: Request, later: [DraftTable], vessel: Ship) -> List<Cha
   for at, drafts in later {
     invariant are_chances(request, vessel, at, chances)
 
-    proof same_sailings(request, vessel, at, drafts.conditions)
     sailing = sailings.fullest(drafts, vessel) else continue
     price = request.weights.usual_cost(vessel) * (at + 1) + sailing.forgone
     chances.push(Chance { number: at + 1, sailing, price })

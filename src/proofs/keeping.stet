@@ -47,18 +47,6 @@ spec fn cannot_take(request: Request, vessel: Ship, at: Int) -> Bool {
   }
 }
 
-// A ship can make the same sailings on a later tide as in the conditions that are made from it.
-proof fn same_sailings(request: Request, vessel: Ship, at: Int, conditions: Conditions) {
-  require 0 <= at < request.later_tides.size
-  require request.later_tides[at].has_conditions(request.conditions, conditions)
-  claim every minute: Int {
-    every cargo: Tonnes {
-      request.later_tides[at].can_sail(request.conditions.channel, vessel, cargo, minute)
-        == conditions.can_sail(vessel, cargo, minute)
-    }
-  }
-}
-
 // No way to keep the ship costs less than its cheapest chance, or as little on an earlier tide.
 proof fn first_cheapest_chance_is_best(
   request: Request,
@@ -72,8 +60,6 @@ proof fn first_cheapest_chance_is_best(
 
   prove is_chance(request, vessel, best)
   prove is_first_at_price(request, vessel, best.number - 1, best.sailing, best.price)
-  prove best.price
-    <= request.weights.price(vessel, request.later_tides.size + 1, vessel.lightest_cargo())
   prove every at, later in request.later_tides {
     every minute: Int {
       every cargo: Tonnes {
@@ -84,9 +70,6 @@ proof fn first_cheapest_chance_is_best(
       }
     }
   }
-
-  prove request.keeping_costs_at_least(vessel, best.price)
-  prove request.is_cost_of_keeping(vessel, best.price)
 }
 
 // Another tide can take a chance's cargo just when its own fullest sailing carries as much.

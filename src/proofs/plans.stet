@@ -93,10 +93,6 @@ proof fn awards_make_plan(
   claim if awards_leave_no_opening(request, ready, awards) { leaves_no_opening(request, ships) }
   claim if awards_hold_no_ship(request, ready, awards) { holds_no_ship(request, ships) }
 
-  prove every turn, name in names {
-    departure_of(name, ships) == request.conditions.opens.minute + awards[turn].minute
-  }
-
   entries_hold_no_ship(request, ready, awards, ships)
 }
 

@@ -36,18 +36,6 @@ None.
 - Priority doesn't expire. An exporter with a share of 0 never earns any, and its ships compete on
   their own worth and on what it's already owed. Each of its departures spends that, even on a tide
   with room for every ship.
-- All ships take the same time over a reach, so a gap at the start of the channel is the same gap
-  all along it. One tide curve serves the whole channel.
-- The channel is taken to be free from `opens`. If another ship has just left, the planner sets
-  `opens` a gap after it.
-- The clearance is all that's allowed for squat, swell and heel. The planner includes those in it.
-- A request shares out one tide, so `opens` and `closes` are at most 25 hours apart, as each later
-  tide's are. If they span two high waters, those count as one.
-- A later tide's number is its place in the list, however long after this tide it comes. So a tide
-  that's left out of the list costs nothing to wait through.
-- With no later tides, a ship whose loader is running, but that can't sail full on any tide, waits
-  until its usual cost covers the cargo forgone. To send it, the planner gives later tides, reports
-  its loader as finished, lowers its `full_cargo` and `full_draft`, or raises the weights.
 - Of two orders that are worth the same, the one with more ships wins. Any other tie goes the same
   way each time for the same request. If two ships could move up to the same free minute, the one
   that the search had leaving first gets it.

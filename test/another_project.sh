@@ -33,8 +33,9 @@ fn print_windows(conditions: Conditions, ship: Ship, cargo: Tonnes) {
 
 fn main() {
   request = json.decode_strict<Request>(example)
-  print_windows(request.conditions, request.ships[3], 175_000)
-  print_windows(request.conditions, request.ships[3], 165_999)
+  tern = request.ships.first_where(ship => ship.name == "Pacific Tern") else panic("she's in it")
+  print_windows(request.conditions, tern, 175_000)
+  print_windows(request.conditions, tern, 165_999)
 }
 END
 stet run > printed
